@@ -1,0 +1,20 @@
+# Notes
+
+## Open questions
+- **Is an event "unread" if nobody is subscribed?** The spec says that a refusing ring won't
+  "displace anything unread". We take that to mean unread by a current subscriber. So with no
+  subscribers a refusing ring accepts everything, and keeps the newest events for replay. Otherwise
+  an event that's older than every subscriber would block the ring for good. A pipeline that must
+  lose nothing has to subscribe before it publishes.
+
+## Rules that must always hold
+1. I get events in the order they were published, and never the same one twice.
+2. If I missed events, I'm told exactly how many before I get the next one.
+3. What I've received, what I've missed and what's waiting for me add up to everything published
+   since my starting point.
+4. In a refusing ring, I never miss anything.
+5. A publish is refused only to protect an event that a subscriber hasn't read, and then it changes
+   nothing.
+6. What other subscribers do never moves my place, and an identifier that was given up never works
+   again.
+7. The ring's memory depends only on its capacity and the number of subscribers.
