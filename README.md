@@ -1,0 +1,2 @@
+# broadcast
+A bounded ring of events that any number of subscribers read at their own pace.
