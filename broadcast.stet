@@ -16,6 +16,10 @@ pub type Capacity = Size where it >= 1
 // room.
 pub type Count = Int where it >= 0
 
+// What a full ring does with a new event. `overwrite` always displaces the oldest event, and
+// `refuse` does so only once no subscriber is waiting for it.
+pub type WhenFull = overwrite | refuse
+
 // Where a new subscriber begins: with the next event to be published, or the oldest still held.
 pub type Start = next | oldest
 
@@ -29,6 +33,15 @@ pub type Subscriber<T> { id: Id<Cursor> }
 
 Subscriber is Equal
 
+// A refused publish. It hands the event back, so that the caller can try again later.
+pub data Full<T: Owned> { event: T }
+
+Full<T: Owned> is Shown {
+  fn text(self) -> Text {
+    "the ring is full, and a subscriber hasn't read its oldest event"
+  }
+}
+
 pub data NotSubscribed {}
 
 NotSubscribed is Shown {
@@ -37,42 +50,75 @@ NotSubscribed is Shown {
 
 type Cursor { next: Count }
 
+// `cursor_count` is how many cursors point at this event. No cursor in a refusing ring is behind
+// the oldest event, so that event's count says whether anyone still needs it, with no search for
+// the slowest reader.
+type Slot<T: Owned> { event: T, cursor_count: Size }
+
 pub type Ring<T: Owned> {
   pub readonly capacity: Capacity,
+  pub readonly when_full: WhenFull,
   // How many events the ring has accepted, which is also the position of the next one.
   pub readonly published: Count = 0,
-  events: Deque<T> = Deque(),
+  slots: Deque<Slot<T>> = Deque(),
   cursors: IdMap<Cursor> = IdMap.new(),
+  // How many cursors point at the event that hasn't been published yet.
+  caught_up_count: Size = 0,
 }
-  claim @events.size == min(@published, @capacity)
+  claim @slots.size == min(@published, @capacity)
+  claim every cursor in @cursors.values { cursor.next <= @published }
+
+  // The counts agree with the cursors.
+  claim @caught_up_count == cursors_at(@cursors.values, @published)
+  claim every index, slot in @slots {
+    slot.cursor_count == cursors_at(@cursors.values, @published - @slots.size + index)
+  }
+
+  // A refusing ring still holds the next event of every subscriber.
+  claim if @when_full == :refuse {
+    every cursor in @cursors.values { cursor.next >= @published - @slots.size }
+  }
 
 // Makes an empty ring, and allocates the room for all of its events.
-pub fn Ring.new(capacity: Capacity) -> Ring<T> {
-  var ring = Ring<T> { capacity }
-  ring.events.reserve(capacity)
+pub fn Ring.new(capacity: Capacity, when_full: WhenFull) -> Ring<T> {
+  var ring = Ring<T> { capacity, when_full }
+  ring.slots.reserve(capacity)
   ring
 }
 
 // How many events the ring holds, whether or not they've been read.
-pub fn Ring.size(self) -> Size { @events.size }
+pub fn Ring.size(self) -> Size { @slots.size }
 
 // The position of the oldest event that's held, or 0 if there's none yet.
-fn Ring.oldest(self) -> Count { @published - @events.size }
+fn Ring.oldest(self) -> Count { @published - @slots.size }
 
-// Adds an event. If the ring is full, it takes the place of the oldest.
-pub fn Ring.publish(edit self, take event: T) {
-  if @events.size == @capacity { _ = @events.pop_front() }
-  @events.push_back(event)
+// Whether `publish` would accept an event now.
+pub fn Ring.can_publish(self) -> Bool {
+  @when_full == :overwrite or @slots.size < @capacity or @slots[0].cursor_count == 0
+}
+
+// Adds an event. If the ring is full, it takes the place of the oldest, or is refused.
+pub fn Ring.publish(edit self, take event: T) fails Full<T> {
+  claim fails == not (old self).can_publish()
+  claim if fails { identical(self, old self) }
+
+  if not @can_publish() { fail Full { event } }
+
   @published = @published.checked_add(1) else panic("publishing 2^63 events would take centuries")
+  if @slots.size == @capacity { _ = @slots.pop_front() }
+  @slots.push_back(Slot { event, cursor_count: @caught_up_count })
+  @caught_up_count = 0
 }
 
 // Adds a subscriber, under an identifier that this ring has never handed out before.
 pub fn Ring.subscribe(edit self, start: Start) -> Subscriber<T> {
+  oldest = @oldest()
   next = match start {
     :next => @published
-    :oldest => @oldest()
+    :oldest => oldest
   }
 
+  count_arrival(edit @slots, edit @caught_up_count, next - oldest)
   Subscriber { id: @cursors.add(Cursor { next }) }
 }
 
@@ -81,13 +127,27 @@ pub fn Ring.receive<T: Owned + Copy>(edit self, subscriber: Subscriber<T>) -> De
     fails NotSubscribed {
   oldest = @oldest()
   edit cursor = @cursors.get(subscriber.id) else fail NotSubscribed {}
-  if cursor.next < oldest {
-    gap = oldest - cursor.next
+  index = cursor.next - oldest
+  if index < 0 {
     cursor.next = oldest
-    return :missed(gap)
+    count_arrival(edit @slots, edit @caught_up_count, 0)
+    return :missed(-index)
   }
 
-  event = try @events.get(cursor.next - oldest)
+  if index == @slots.size { return none }
   cursor.next += 1
-  :event(event)
+  @slots[index].cursor_count -= 1
+  count_arrival(edit @slots, edit @caught_up_count, index + 1)
+  :event(@slots[index].event)
+}
+
+// Counts a cursor that arrives at an index into the slots, or just past their end.
+fn count_arrival<T: Owned>(edit slots: Deque<Slot<T>>, edit caught_up_count: Size, index: Size) {
+  proved require index <= slots.size
+
+  if index == slots.size { caught_up_count += 1 } else { slots[index].cursor_count += 1 }
+}
+
+spec fn cursors_at(cursors: [Cursor], position: Int) -> Int {
+  cursors.count(cursor => cursor.next == position)
 }

@@ -9,7 +9,7 @@ fn Ring.receive_all<T: Owned + Copy>(edit self, subscriber: Subscriber<T>) -> Li
 }
 
 test "each subscriber gets every event in order, at its own pace" {
-  var ring = Ring<Text>.new(4)
+  var ring = Ring<Text>.new(4, :overwrite)
   quick = ring.subscribe(:next)
   slow = ring.subscribe(:next)
   expect ring.receive(quick) is none
@@ -22,7 +22,7 @@ test "each subscriber gets every event in order, at its own pace" {
 }
 
 test "a latecomer starts with the next event, or replays what's still held" {
-  var ring = Ring<Int>.new(3)
+  var ring = Ring<Int>.new(3, :overwrite)
   ring.publish_all([1, 2, 3, 4])
   live = ring.subscribe(:next)
   replay = ring.subscribe(:oldest)
@@ -35,7 +35,7 @@ test "a latecomer starts with the next event, or replays what's still held" {
 }
 
 test "a replay of an empty ring starts with the first event" {
-  var ring = Ring<Int>.new(1)
+  var ring = Ring<Int>.new(1, :overwrite)
   reader = ring.subscribe(:oldest)
   expect ring.receive(reader) is none
   ring.publish(1)
@@ -43,14 +43,14 @@ test "a replay of an empty ring starts with the first event" {
 }
 
 test "a gap is reported once, with its size, before the next event" {
-  var ring = Ring<Int>.new(2)
+  var ring = Ring<Int>.new(2, :overwrite)
   reader = ring.subscribe(:next)
   ring.publish_all([1, 2, 3, 4, 5, 6, 7])
   expect ring.receive_all(reader) == [:missed(5), :event(6), :event(7)]
 }
 
 test "events lost after a gap was reported are reported too" {
-  var ring = Ring<Int>.new(1)
+  var ring = Ring<Int>.new(1, :overwrite)
   reader = ring.subscribe(:next)
   ring.publish_all([1, 2, 3])
   expect ring.receive(reader) == :missed(2)
@@ -60,4 +60,49 @@ test "events lost after a gap was reported are reported too" {
 
 test "a ring has room for at least one event" {
   expect Capacity.of(0) is none and Capacity.of(-1) is none and Capacity.of(1) == 1
+}
+
+test "a refusing ring hands the event back until the slowest subscriber has read" {
+  var ring = Ring<Text>.new(2, :refuse)
+  quick = ring.subscribe(:next)
+  slow = ring.subscribe(:next)
+  ring.publish_all(["a", "b"])
+  expect ring.receive_all(quick) == [:event("a"), :event("b")]
+
+  expect not ring.can_publish()
+  expect ring.publish("c") fails Full { event: "c" }
+  expect ring.published == 2
+
+  expect ring.receive(slow) == :event("a")
+  ring.publish("c")
+  expect ring.publish("d") fails Full { event: "d" }
+  expect ring.receive_all(slow) == [:event("b"), :event("c")]
+}
+
+test "subscribers that are tied for slowest all have to read" {
+  var ring = Ring<Int>.new(1, :refuse)
+  readers = List.filled_by(3, _ => ring.subscribe(:next))
+  ring.publish(1)
+  for reader in readers {
+    expect not ring.can_publish()
+    expect ring.receive(reader) == :event(1)
+  }
+
+  expect ring.can_publish()
+}
+
+test "a refusing ring with no subscribers keeps the newest events, and a replay protects them" {
+  var ring = Ring<Int>.new(2, :refuse)
+  ring.publish_all([1, 2, 3])
+  replay = ring.subscribe(:oldest)
+  expect ring.publish(4) fails Full { event: 4 }
+  expect ring.receive_all(replay) == [:event(2), :event(3)]
+}
+
+test "events from before a subscriber's start aren't kept for it" {
+  var ring = Ring<Int>.new(2, :refuse)
+  ring.publish_all([1, 2])
+  _ = ring.subscribe(:next)
+  ring.publish_all([3, 4])
+  expect ring.publish(5) fails Full { event: 5 }
 }
