@@ -27,6 +27,11 @@ pub type Start = next | oldest
 // read them.
 pub type Delivery<T> = event(T) | missed(Count)
 
+// How far a subscriber has got. `start` is the position of its first event, and the other three add
+// up to everything published since then. An event counts as missed as soon as it's overwritten,
+// even if the gap hasn't been reported yet.
+pub data Progress { start: Count, received: Count, missed: Count, waiting: Count }
+
 // Identifies a subscriber. The T keeps it from being used with a ring of another event type, but
 // nothing ties it to one ring, so use it only with the ring that it came from.
 pub type Subscriber<T> { id: Id<Cursor> }
@@ -48,7 +53,8 @@ NotSubscribed is Shown {
   fn text(self) -> Text { "the ring has no such subscriber" }
 }
 
-type Cursor { next: Count }
+// Of the events in `start..next`, `skipped` were reported as missed, and the rest were received.
+type Cursor { start: Count, next: Count, skipped: Count = 0 }
 
 // `cursor_count` is how many cursors point at this event. No cursor in a refusing ring is behind
 // the oldest event, so that event's count says whether anyone still needs it, with no search for
@@ -66,7 +72,9 @@ pub type Ring<T: Owned> {
   caught_up_count: Size = 0,
 }
   claim @slots.size == min(@published, @capacity)
-  claim every cursor in @cursors.values { cursor.next <= @published }
+  claim every cursor in @cursors.values {
+    cursor.start + cursor.skipped <= cursor.next <= @published
+  }
 
   // The counts agree with the cursors.
   claim @caught_up_count == cursors_at(@cursors.values, @published)
@@ -74,9 +82,11 @@ pub type Ring<T: Owned> {
     slot.cursor_count == cursors_at(@cursors.values, @published - @slots.size + index)
   }
 
-  // A refusing ring still holds the next event of every subscriber.
+  // A refusing ring has had no gaps, and still holds the next event of every subscriber.
   claim if @when_full == :refuse {
-    every cursor in @cursors.values { cursor.next >= @published - @slots.size }
+    every cursor in @cursors.values {
+      cursor.skipped == 0 and cursor.next >= @published - @slots.size
+    }
   }
 
 // Makes an empty ring, and allocates the room for all of its events.
@@ -88,6 +98,8 @@ pub fn Ring.new(capacity: Capacity, when_full: WhenFull) -> Ring<T> {
 
 // How many events the ring holds, whether or not they've been read.
 pub fn Ring.size(self) -> Size { @slots.size }
+
+pub fn Ring.subscriber_count(self) -> Size { @cursors.size() }
 
 // The position of the oldest event that's held, or 0 if there's none yet.
 fn Ring.oldest(self) -> Count { @published - @slots.size }
@@ -119,7 +131,49 @@ pub fn Ring.subscribe(edit self, start: Start) -> Subscriber<T> {
   }
 
   count_arrival(edit @slots, edit @caught_up_count, next - oldest)
-  Subscriber { id: @cursors.add(Cursor { next }) }
+  Subscriber { id: @cursors.add(Cursor { start: next, next }) }
+}
+
+// Removes a subscriber, so that no event is kept for it. Returns its final progress, or none if it
+// wasn't subscribed.
+pub fn Ring.unsubscribe(edit self, subscriber: Subscriber<T>) -> ignorable Progress? {
+  progress = try @progress(subscriber)
+  index = @cursors.at(subscriber.id).next - @oldest()
+  _ = @cursors.remove(subscriber.id)
+
+  // A cursor that's behind the oldest event isn't in any count.
+  if index == @slots.size {
+    @caught_up_count -= 1
+  } else if index >= 0 {
+    @slots[index].cursor_count -= 1
+  }
+
+  progress
+}
+
+// Returns a subscriber's counts, or none if it isn't subscribed.
+pub fn Ring.progress(self, subscriber: Subscriber<T>) -> Progress? {
+  claim if result is some(progress) {
+    progress.received + progress.missed + progress.waiting == @published - progress.start
+  }
+
+  claim if @when_full == :refuse and result is some(progress) { progress.missed == 0 }
+
+  cursor = try @cursors.get(subscriber.id)
+  first_waiting = max(cursor.next, @oldest())
+  Progress {
+    start: cursor.start,
+    received: cursor.next - cursor.start - cursor.skipped,
+    missed: cursor.skipped + (first_waiting - cursor.next),
+    waiting: @published - first_waiting,
+  }
+}
+
+// Returns a subscriber that's furthest behind, or none if there are no subscribers. After a refused
+// publish, that's one of those that are in the way. It looks at every subscriber.
+pub fn Ring.slowest(self) -> Subscriber<T>? {
+  index = try @cursors.values.find_min_by(cursor => cursor.next)
+  Subscriber { id: @cursors.id_at(index) }
 }
 
 // Returns the subscriber's next delivery and moves past it, or returns none if it has caught up.
@@ -129,6 +183,7 @@ pub fn Ring.receive<T: Owned + Copy>(edit self, subscriber: Subscriber<T>) -> De
   edit cursor = @cursors.get(subscriber.id) else fail NotSubscribed {}
   index = cursor.next - oldest
   if index < 0 {
+    cursor.skipped -= index
     cursor.next = oldest
     count_arrival(edit @slots, edit @caught_up_count, 0)
     return :missed(-index)

@@ -106,3 +106,55 @@ test "events from before a subscriber's start aren't kept for it" {
   ring.publish_all([3, 4])
   expect ring.publish(5) fails Full { event: 5 }
 }
+
+test "an overwritten event counts as missed before and after its gap is reported" {
+  var ring = Ring<Int>.new(2, :overwrite)
+  ring.publish(0)
+  reader = ring.subscribe(:next)
+  ring.publish_all([1, 2, 3, 4, 5])
+  behind = Progress { start: 1, received: 0, missed: 3, waiting: 2 }
+  expect ring.progress(reader) == behind
+  expect ring.receive(reader) == :missed(3)
+  expect ring.progress(reader) == behind
+
+  expect ring.receive(reader) == :event(4)
+  expect ring.unsubscribe(reader) == Progress { ..behind, received: 1, waiting: 1 }
+}
+
+test "removing the slowest subscriber unblocks a refusing ring" {
+  var ring = Ring<Int>.new(1, :refuse)
+  expect ring.slowest() is none
+  quick = ring.subscribe(:next)
+  stuck = ring.subscribe(:next)
+  ring.publish(1)
+  expect ring.receive(quick) == :event(1)
+  expect not ring.can_publish() and ring.slowest() == stuck
+
+  ring.unsubscribe(stuck)
+  ring.publish(2)
+  expect ring.subscriber_count() == 1 and ring.receive_all(quick) == [:event(2)]
+}
+
+test "an identifier that was given up isn't mistaken for a newer subscriber" {
+  var ring = Ring<Int>.new(1, :overwrite)
+  gone = ring.subscribe(:next)
+  ring.unsubscribe(gone)
+  newer = ring.subscribe(:next)
+  ring.publish(1)
+
+  expect ring.receive(gone) fails NotSubscribed {}
+  expect ring.progress(gone) is none and ring.unsubscribe(gone) is none
+  expect ring.receive(newer) == :event(1)
+}
+
+// No real run could get this far, so the test starts the count just short of the limit.
+test "counts are exact up to the largest Int" {
+  var ring = Ring<Int>.new(1, :overwrite)
+  reader = ring.subscribe(:next)
+  ring.publish_all([1, 2])
+  ring.published = Int.max_value() - 1
+  ring.publish(3)
+  expect ring.receive_all(reader) == [:missed(Int.max_value() - 1), :event(3)]
+  expect ring.progress(reader)
+    == Progress { start: 0, received: 1, missed: Int.max_value() - 1, waiting: 0 }
+}
