@@ -1,0 +1,163 @@
+// Compares the ring with a plain model of SPEC.md, through the interface that a user sees.
+import broadcast { Delivery, Full, NotSubscribed, Progress, Ring, Start, Subscriber, WhenFull }
+
+// In the model, each reader has its own queue of the events that it's waiting for.
+data Reader {
+  start: Int,
+  waiting: List<Int>,
+  received: Int = 0,
+  missed: Int = 0,
+  unreported: Int = 0,
+}
+
+// An event is its own serial number, so no two are alike. A reader that has left is none.
+data Model {
+  capacity: Int,
+  when_full: WhenFull,
+  published: Int = 0,
+  held: List<Int> = [],
+  readers: List<Reader?> = [],
+}
+
+fn Model.publish(edit self) -> Bool {
+  if @held.size == @capacity {
+    oldest = @held[0]
+    is_unread = @readers.any(entry => entry is some(reader) and reader.waiting.has(oldest))
+    if is_unread and @when_full == :refuse { return false }
+
+    _ = @held.remove(0)
+    for edit entry in @readers {
+      if edit entry is some(reader) and reader.waiting.has(oldest) {
+        reader.waiting.retain(event => event != oldest)
+        reader.missed += 1
+        reader.unreported += 1
+      }
+    }
+  }
+
+  @held.push(@published)
+  for edit entry in @readers {
+    if edit entry is some(reader) { reader.waiting.push(@published) }
+  }
+
+  @published += 1
+  true
+}
+
+fn Model.subscribe(edit self, start: Start) {
+  waiting: List<Int> = if start == :oldest { @held } else { [] }
+  @readers.push(Reader { start: @published - waiting.size, waiting })
+}
+
+fn Reader.receive(edit self) -> Delivery<Int>? {
+  if @unreported > 0 { return :missed(replace(edit @unreported, 0)) }
+  if @waiting.is_empty() { return none }
+  @received += 1
+  :event(@waiting.remove(0))
+}
+
+fn Reader.progress(self) -> Progress {
+  Progress { start: @start, received: @received, missed: @missed, waiting: @waiting.size }
+}
+
+fn Reader.lag(self) -> Int { @unreported + @waiting.size }
+
+// A Pick chooses one of the identifiers handed out so far, whether or not it's still in use.
+type Pick = u8
+type Burst = Int where 1 <= it <= 6
+type SmallCapacity = Int where 1 <= it <= 5
+type Step = publish(Burst) | subscribe(Start) | unsubscribe(Pick) | receive(Pick)
+
+// The ring and the model, with an identifier for each of the model's readers.
+type Pair { ring: Ring<Int>, model: Model, subscribers: List<Subscriber<Int>> = [] }
+
+fn Pair.new(capacity: SmallCapacity, when_full: WhenFull) -> Pair {
+  Pair { ring: Ring.new(capacity, when_full), model: Model { capacity, when_full } }
+}
+
+fn Pair.picked(self, pick: Pick) -> Int? {
+  if @subscribers.is_empty() { none } else { Int(pick) % @subscribers.size }
+}
+
+fn Pair.take_step(edit self, step: Step) {
+  match step {
+    :publish(burst) => for _ in 0..burst { @publish() }
+    :subscribe(start) => @subscribe(start)
+    :unsubscribe(pick) => if @picked(pick) is some(index) { @unsubscribe(index) }
+    :receive(pick) => if @picked(pick) is some(index) { @receive(index) }
+  }
+
+  @expect_agreement()
+}
+
+fn Pair.publish(edit self) {
+  event = @model.published
+  is_accepted = @model.publish()
+  expect @ring.can_publish() == is_accepted
+  if is_accepted { @ring.publish(event) } else { expect @ring.publish(event) fails Full { event } }
+}
+
+fn Pair.subscribe(edit self, start: Start) {
+  subscriber = @ring.subscribe(start)
+  expect not @subscribers.has(subscriber)
+  @subscribers.push(subscriber)
+  @model.subscribe(start)
+}
+
+fn Pair.unsubscribe(edit self, index: Int) {
+  reader = @model.readers[index].take()
+  expect @ring.unsubscribe(@subscribers[index]) == reader?.progress()
+}
+
+fn Pair.receive(edit self, index: Int) {
+  if edit @model.readers[index] is some(reader) {
+    expect @ring.receive(@subscribers[index]) == reader.receive()
+  } else {
+    expect @ring.receive(@subscribers[index]) fails NotSubscribed {}
+  }
+}
+
+fn Pair.expect_agreement(self) {
+  expect @ring.published == @model.published and @ring.size() == @model.held.size
+  for index, subscriber in @subscribers {
+    expect @ring.progress(subscriber) == @model.readers[index]?.progress()
+  }
+
+  lags = @model.readers.filter_map(reader => reader?.lag())
+  expect @ring.subscriber_count() == lags.size
+  slowest_lag = @ring.slowest().map(subscriber => @lag_of(subscriber))
+  expect slowest_lag == lags.max()
+}
+
+fn Pair.lag_of(self, subscriber: Subscriber<Int>) -> Int {
+  index = @subscribers.find(subscriber) else panic("the ring made up a subscriber")
+  @model.readers[index]?.lag() else panic("the ring named a subscriber that has left")
+}
+
+test "any calls agree with the model" (capacity: SmallCapacity, mode: WhenFull, steps: List<Step>) {
+  var pair = Pair.new(capacity, mode)
+  for step in steps { pair.take_step(step) }
+}
+
+test "every run of five calls on a tiny ring agrees with the model" {
+  explore(Pair.new(each(1, 2), each(WhenFull.all)), 5)
+}
+
+fn explore(pair: Pair, depth: Int) {
+  if depth == 0 { return }
+  steps: List<Step> = [
+    :publish(1),
+    :publish(2),
+    :subscribe(:next),
+    :subscribe(:oldest),
+    :unsubscribe(0),
+    :receive(0),
+    :receive(1),
+  ]
+
+  for step in steps {
+    var next = copy pair
+    next.take_step(step)
+    explore(next, depth - 1)
+  }
+}
