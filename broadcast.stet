@@ -70,8 +70,15 @@ pub type Ring<T: Owned> {
   cursors: IdMap<Cursor> = IdMap.new(),
   // How many cursors point at the event that hasn't been published yet.
   caught_up_count: Size = 0,
+  // Every event that was ever accepted. It's only for the claims, and takes no memory.
+  pub readonly history: ProofOnly<List<T>> = proof_only([]),
 }
-  claim @slots.size == min(@published, @capacity)
+  // The ring holds the newest events that fit, and no others.
+  claim @history.size == @published and @slots.size == min(@published, @capacity)
+  claim every index, slot in @slots {
+    identical(slot.event, @history[@published - @slots.size + index])
+  }
+
   claim every cursor in @cursors.values {
     cursor.start + cursor.skipped <= cursor.next <= @published
   }
@@ -91,6 +98,9 @@ pub type Ring<T: Owned> {
 
 // Makes an empty ring, and allocates the room for all of its events.
 pub fn Ring.new(capacity: Capacity, when_full: WhenFull) -> Ring<T> {
+  claim result.capacity == capacity and result.when_full == when_full
+  claim result.published == 0 and result.subscriber_count() == 0
+
   var ring = Ring<T> { capacity, when_full }
   ring.slots.reserve(capacity)
   ring
@@ -106,6 +116,8 @@ fn Ring.oldest(self) -> Count { @published - @slots.size }
 
 // Whether `publish` would accept an event now.
 pub fn Ring.can_publish(self) -> Bool {
+  claim result == not (@when_full == :refuse and @has_unread_ringful())
+
   @when_full == :overwrite or @slots.size < @capacity or @slots[0].cursor_count == 0
 }
 
@@ -113,10 +125,13 @@ pub fn Ring.can_publish(self) -> Bool {
 pub fn Ring.publish(edit self, take event: T) fails Full<T> {
   claim fails == not (old self).can_publish()
   claim if fails { identical(self, old self) }
+  claim if succeeds { identical(@history, old @history + [old event]) }
+  claim identical(@cursors, old @cursors)
 
   if not @can_publish() { fail Full { event } }
 
   @published = @published.checked_add(1) else panic("publishing 2^63 events would take centuries")
+  @history = proof_only(@history + [event])
   if @slots.size == @capacity { _ = @slots.pop_front() }
   @slots.push_back(Slot { event, cursor_count: @caught_up_count })
   @caught_up_count = 0
@@ -124,6 +139,14 @@ pub fn Ring.publish(edit self, take event: T) fails Full<T> {
 
 // Adds a subscriber, under an identifier that this ring has never handed out before.
 pub fn Ring.subscribe(edit self, start: Start) -> Subscriber<T> {
+  claim (old self).progress(result) is none
+  claim @progress(result) is some(progress)
+    and progress.received == 0
+    and progress.missed == 0
+    and progress.waiting == if start == :oldest { min(@published, @capacity) } else { 0 }
+  claim @position(result) == @progress(result)?.start
+  claim @changed_only(result, old self)
+
   oldest = @oldest()
   next = match start {
     :next => @published
@@ -137,6 +160,9 @@ pub fn Ring.subscribe(edit self, start: Start) -> Subscriber<T> {
 // Removes a subscriber, so that no event is kept for it. Returns its final progress, or none if it
 // wasn't subscribed.
 pub fn Ring.unsubscribe(edit self, subscriber: Subscriber<T>) -> ignorable Progress? {
+  claim result == (old self).progress(subscriber) and @progress(subscriber) is none
+  claim @changed_only(subscriber, old self)
+
   progress = try @progress(subscriber)
   index = @cursors.at(subscriber.id).next - @oldest()
   _ = @cursors.remove(subscriber.id)
@@ -153,6 +179,7 @@ pub fn Ring.unsubscribe(edit self, subscriber: Subscriber<T>) -> ignorable Progr
 
 // Returns a subscriber's counts, or none if it isn't subscribed.
 pub fn Ring.progress(self, subscriber: Subscriber<T>) -> Progress? {
+  claim (result is none) == (@position(subscriber) is none)
   claim if result is some(progress) {
     progress.received + progress.missed + progress.waiting == @published - progress.start
   }
@@ -172,6 +199,12 @@ pub fn Ring.progress(self, subscriber: Subscriber<T>) -> Progress? {
 // Returns a subscriber that's furthest behind, or none if there are no subscribers. After a refused
 // publish, that's one of those that are in the way. It looks at every subscriber.
 pub fn Ring.slowest(self) -> Subscriber<T>? {
+  claim (result is none) == (@subscriber_count() == 0)
+  claim if result is some(slowest) {
+    @position(slowest) is some(position)
+      and every cursor in @cursors.values { position <= cursor.next }
+  }
+
   index = try @cursors.values.find_min_by(cursor => cursor.next)
   Subscriber { id: @cursors.id_at(index) }
 }
@@ -179,6 +212,18 @@ pub fn Ring.slowest(self) -> Subscriber<T>? {
 // Returns the subscriber's next delivery and moves past it, or returns none if it has caught up.
 pub fn Ring.receive<T: Owned + Copy>(edit self, subscriber: Subscriber<T>) -> Delivery<T>?
     fails NotSubscribed {
+  claim fails == ((old self).position(subscriber) is none)
+  claim @changed_only(subscriber, old self)
+  claim if succeeds
+      and (old self).position(subscriber) is some(from)
+      and @position(subscriber) is some(to) {
+    match result {
+      some(:event(event)) => to == from + 1 and identical(event, @history[from])
+      some(:missed(gap)) => gap > 0 and to == from + gap and to == @published - @capacity
+      none => to == from and from == @published
+    }
+  }
+
   oldest = @oldest()
   edit cursor = @cursors.get(subscriber.id) else fail NotSubscribed {}
   index = cursor.next - oldest
@@ -201,6 +246,28 @@ fn count_arrival<T: Owned>(edit slots: Deque<Slot<T>>, edit caught_up_count: Siz
   proved require index <= slots.size
 
   if index == slots.size { caught_up_count += 1 } else { slots[index].cursor_count += 1 }
+}
+
+// The claims above are written in terms of these definitions, which are never compiled.
+
+// The position of the first event that a subscriber has neither received nor been told it missed.
+pub spec fn Ring.position(self, subscriber: Subscriber<T>) -> Int? {
+  @cursors.get(subscriber.id)?.next
+}
+
+// Whether some subscriber has as many events left to read as the ring can hold.
+pub spec fn Ring.has_unread_ringful(self) -> Bool {
+  any cursor in @cursors.values { @published - cursor.next >= @capacity }
+}
+
+// Whether the events, the settings and all the other subscribers are as they were before.
+pub spec fn Ring.changed_only(self, subscriber: Subscriber<T>, before: Ring<T>) -> Bool {
+  identical(@history, before.history)
+    and @capacity == before.capacity
+    and @when_full == before.when_full
+    and every other: Subscriber<T> {
+      other == subscriber or @cursors.get(other.id) == before.cursors.get(other.id)
+    }
 }
 
 spec fn cursors_at(cursors: [Cursor], position: Int) -> Int {
