@@ -61,6 +61,10 @@ type Cursor { start: Count, next: Count, skipped: Count = 0 }
 // the slowest reader.
 type Slot<T: Owned> { event: T, cursor_count: Size }
 
+// An event in a ring's history. Without a record around it, a proof would lose the size limit of an
+// event that's a Text or a List.
+pub data Entry<T: Owned> { event: T }
+
 pub type Ring<T: Owned> {
   pub readonly capacity: Capacity,
   pub readonly when_full: WhenFull,
@@ -71,12 +75,12 @@ pub type Ring<T: Owned> {
   // How many cursors point at the event that hasn't been published yet.
   caught_up_count: Size = 0,
   // Every event that was ever accepted. It's only for the claims, and takes no memory.
-  pub readonly history: ProofOnly<List<T>> = proof_only([]),
+  pub readonly history: ProofOnly<List<Entry<T>>> = proof_only([]),
 }
   // The ring holds the newest events that fit, and no others.
   claim @history.size == @published and @slots.size == min(@published, @capacity)
   claim every index, slot in @slots {
-    identical(slot.event, @history[@published - @slots.size + index])
+    identical(slot.event, @history[@published - @slots.size + index].event)
   }
 
   claim every cursor in @cursors.values {
@@ -125,13 +129,16 @@ pub fn Ring.can_publish(self) -> Bool {
 pub fn Ring.publish(edit self, take event: T) fails Full<T> {
   claim fails == not (old self).can_publish()
   claim if fails { identical(self, old self) }
-  claim if succeeds { identical(@history, old @history + [old event]) }
+  claim if succeeds {
+    identical(@history, old @history + [Entry { event: old event }])
+  }
+
   claim identical(@cursors, old @cursors)
 
   if not @can_publish() { fail Full { event } }
 
   @published = @published.checked_add(1) else panic("publishing 2^63 events would take centuries")
-  @history = proof_only(@history + [event])
+  @history = proof_only(@history + [Entry { event }])
   if @slots.size == @capacity { _ = @slots.pop_front() }
   @slots.push_back(Slot { event, cursor_count: @caught_up_count })
   @caught_up_count = 0
@@ -218,7 +225,7 @@ pub fn Ring.receive<T: Owned + Copy>(edit self, subscriber: Subscriber<T>) -> De
       and (old self).position(subscriber) is some(from)
       and @position(subscriber) is some(to) {
     match result {
-      some(:event(event)) => to == from + 1 and identical(event, @history[from])
+      some(:event(event)) => to == from + 1 and identical(event, @history[from].event)
       some(:missed(gap)) => gap > 0 and to == from + gap and to == @published - @capacity
       none => to == from and from == @published
     }

@@ -1,0 +1,69 @@
+// This file is only here for its proofs, and the package's users can't import it.
+import ./broadcast { Ring, Start, Subscriber }
+
+pub type Call =
+  | publish(Text)
+  | subscribe(Start)
+  | unsubscribe(Subscriber<Text>)
+  | receive(Subscriber<Text>)
+
+// What one subscriber saw for itself. `seen` has each event that it got, and a none for each that
+// it was told it had missed.
+pub data Transcript { reader: Subscriber<Text>, start: Int, seen: List<Text?> }
+
+// Follows a new subscriber through any calls, by it or by others, for as long as it's subscribed.
+pub fn follow(edit ring: Ring<Text>, start: Start, calls: [Call]) -> Transcript {
+  spec replayed = if start == :oldest { (old ring).size() } else { 0 }
+
+  claim succeeds and result.start == old ring.published - replayed
+  claim succeeds and is_in_order(result.seen, result.start, ring)
+  claim succeeds and counts_agree(result.seen, result.start, result.reader, ring)
+  claim if old ring.when_full == :refuse { succeeds and not result.seen.has(none) }
+
+  first = ring.published - if start == :oldest { ring.size() } else { 0 }
+  reader = ring.subscribe(start)
+  var seen = List<Text?>()
+  for call in calls {
+    invariant ring.when_full == old ring.when_full
+    invariant ring.position(reader) is some(position) and position == first + seen.size
+    invariant is_in_order(seen, first, ring) and counts_agree(seen, first, reader, ring)
+    invariant if ring.when_full == :refuse { not seen.has(none) }
+
+    match call {
+      :publish(event) => ring.publish(event) catch _ { continue }
+      :subscribe(other_start) => _ = ring.subscribe(other_start)
+      :unsubscribe(other) => if other != reader { ring.unsubscribe(other) }
+      :receive(other) if other != reader => _ = ring.receive(other) catch _ { continue }
+      :receive(_) => match ring.receive(reader) {
+        some(:event(event)) => seen.push(event)
+        some(:missed(gap)) => seen.grow_by(gap, none)
+        none => {}
+      }
+    }
+  }
+
+  Transcript { reader, start: first, seen }
+}
+
+// Each event that was seen is in just the place that it has in the publication order. A repeat, a
+// swap, or a gap that was reported late or with the wrong size, would put one out of place.
+spec fn is_in_order(seen: [Text?], start: Int, ring: Ring<Text>) -> Bool {
+  0 <= start
+    and start + seen.size <= ring.history.size
+    and every index, entry in seen { entry is none or entry == ring.history[start + index].event }
+}
+
+// The ring's counts match what the subscriber saw, and account for everything since its start.
+spec fn counts_agree(
+  seen: [Text?],
+  start: Int,
+  reader: Subscriber<Text>,
+  ring: Ring<Text>,
+) -> Bool {
+  unseen = ring.published - start - seen.size
+  ring.progress(reader) is some(progress)
+    and progress.start == start
+    and progress.received == seen.count(entry => entry is not none)
+    and progress.waiting == min(unseen, ring.capacity)
+    and progress.received + progress.missed + progress.waiting == ring.published - start
+}
