@@ -216,6 +216,24 @@ pub fn Ring.slowest(self) -> Subscriber<T>? {
   Subscriber { id: @cursors.id_at(index) }
 }
 
+// Returns the subscriber's next delivery without moving past it or copying its event, or returns
+// none if it has caught up.
+pub fn Ring.peek(self, subscriber: Subscriber<T>) -> Delivery<read T>? fails NotSubscribed {
+  claim fails == (@position(subscriber) is none)
+  claim if succeeds and @position(subscriber) is some(position) {
+    match result {
+      some(:event(event)) => identical(event, @history[position].event)
+      some(:missed(gap)) => gap > 0 and position + gap == @published - @capacity
+      none => position == @published
+    }
+  }
+
+  cursor = @cursors.get(subscriber.id) else fail NotSubscribed {}
+  index = cursor.next - @oldest()
+  if index < 0 { return :missed(-index) }
+  :event((try @slots.get(index)).event)
+}
+
 // Returns the subscriber's next delivery and moves past it, or returns none if it has caught up.
 pub fn Ring.receive<T: Owned + Copy>(edit self, subscriber: Subscriber<T>) -> Delivery<T>?
     fails NotSubscribed {
@@ -231,21 +249,52 @@ pub fn Ring.receive<T: Owned + Copy>(edit self, subscriber: Subscriber<T>) -> De
     }
   }
 
-  oldest = @oldest()
-  edit cursor = @cursors.get(subscriber.id) else fail NotSubscribed {}
-  index = cursor.next - oldest
-  if index < 0 {
-    cursor.skipped -= index
-    cursor.next = oldest
-    count_arrival(edit @slots, edit @caught_up_count, 0)
-    return :missed(-index)
+  delivery: Delivery<T> = match try @peek(subscriber) {
+    :event(event) => :event(event)
+    :missed(gap) => :missed(gap)
   }
 
-  if index == @slots.size { return none }
-  cursor.next += 1
-  @slots[index].cursor_count -= 1
-  count_arrival(edit @slots, edit @caught_up_count, index + 1)
-  :event(@slots[index].event)
+  @advance(subscriber)
+  delivery
+}
+
+// Lends `visit` each of the subscriber's deliveries, until it has caught up or has had `max_events`
+// events. A gap doesn't count toward that limit, so a reader that's always behind still gets
+// events. If `visit` fails, so does this call, and that delivery stays next in line.
+pub fn Ring.drain<T: Owned, E>(
+  edit self,
+  subscriber: Subscriber<T>,
+  visit: fn(Delivery<read T>) fails E,
+  max_events: Count = Int.max_value(),
+) fails NotSubscribed | E {
+  claim @changed_only(subscriber, old self)
+
+  var events_left = max_events
+  while @peek(subscriber) is some(delivery) and events_left > 0 {
+    invariant @changed_only(subscriber, old self)
+    decreases @published - (@position(subscriber) else 0)
+
+    visit(delivery)
+    if delivery is :event(_) { events_left -= 1 }
+    @advance(subscriber)
+  }
+}
+
+// Moves a subscriber past the delivery that `peek` returned.
+fn Ring.advance(edit self, subscriber: Subscriber<T>) {
+  proved require @position(subscriber) is some(position) and position < @published
+
+  oldest = @oldest()
+  edit cursor = @cursors.at(subscriber.id)
+  if cursor.next < oldest {
+    cursor.skipped += oldest - cursor.next
+    cursor.next = oldest
+  } else {
+    @slots[cursor.next - oldest].cursor_count -= 1
+    cursor.next += 1
+  }
+
+  count_arrival(edit @slots, edit @caught_up_count, cursor.next - oldest)
 }
 
 // Counts a cursor that arrives at an index into the slots, or just past their end.

@@ -158,3 +158,52 @@ test "counts are exact up to the largest Int" {
   expect ring.progress(reader)
     == Progress { start: 0, received: 1, missed: Int.max_value() - 1, waiting: 0 }
 }
+
+test "a reader that's always behind still gets an event from each drain" {
+  var ring = Ring<Int>.new(2, :overwrite), log = List<Text>()
+  reader = ring.subscribe(:next)
+  for batch in [[1, 2, 3], [4, 5, 6]] {
+    ring.publish_all(batch)
+    ring.drain(reader, delivery => log.push("{delivery}"), max_events: 1)
+  }
+
+  expect log == ["missed(1)", "event(2)", "missed(2)", "event(5)"]
+}
+
+data Declined {}
+
+test "an event whose handler fails stays unread, and is still protected" {
+  var ring = Ring<Int>.new(2, :refuse)
+  reader = ring.subscribe(:next)
+  ring.publish_all([1, 2])
+  expect ring.drain(reader, delivery => if delivery is :event(2) {
+    fail Declined {}
+  }) fails Declined {}
+
+  ring.publish(3)
+  expect ring.publish(4) fails Full { event: 4 }
+  expect ring.receive_all(reader) == [:event(2), :event(3)]
+}
+
+test "a gap whose handler fails is reported again" {
+  var ring = Ring<Int>.new(1, :overwrite)
+  reader = ring.subscribe(:next)
+  ring.publish_all([1, 2])
+  expect ring.drain(reader, _ => fail Declined {}) fails Declined {}
+  expect ring.receive_all(reader) == [:missed(1), :event(2)]
+}
+
+unique type Voucher { number: Int }
+
+test "an event that can't be copied is lent to readers, and survives a refusal" {
+  var ring = Ring<Voucher>.new(1, :refuse), numbers = List<Int>()
+  reader = ring.subscribe(:next)
+  ring.publish(Voucher { number: 1 })
+  ring.publish(Voucher { number: 2 }) catch full {
+    ring.drain(reader, delivery => if delivery is :event(voucher) { numbers.push(voucher.number) })
+    ring.publish(take full.event)
+  }
+
+  expect numbers == [1]
+  expect ring.peek(reader) is some(:event(voucher)) and voucher.number == 2
+}

@@ -65,8 +65,15 @@ fn Reader.lag(self) -> Int { @unreported + @waiting.size }
 // A Pick chooses one of the identifiers handed out so far, whether or not it's still in use.
 type Pick = u8
 type Burst = Int where 1 <= it <= 6
+type Limit = Int where 0 <= it <= 6
 type SmallCapacity = Int where 1 <= it <= 5
-type Step = publish(Burst) | subscribe(Start) | unsubscribe(Pick) | receive(Pick)
+
+type Step =
+  | publish(Burst)
+  | subscribe(Start)
+  | unsubscribe(Pick)
+  | receive(Pick)
+  | drain(Pick, Limit)
 
 // The ring and the model, with an identifier for each of the model's readers.
 type Pair { ring: Ring<Int>, model: Model, subscribers: List<Subscriber<Int>> = [] }
@@ -85,6 +92,7 @@ fn Pair.take_step(edit self, step: Step) {
     :subscribe(start) => @subscribe(start)
     :unsubscribe(pick) => if @picked(pick) is some(index) { @unsubscribe(index) }
     :receive(pick) => if @picked(pick) is some(index) { @receive(index) }
+    :drain(pick, limit) => if @picked(pick) is some(index) { @drain(index, limit) }
   }
 
   @expect_agreement()
@@ -111,9 +119,30 @@ fn Pair.unsubscribe(edit self, index: Int) {
 
 fn Pair.receive(edit self, index: Int) {
   if edit @model.readers[index] is some(reader) {
-    expect @ring.receive(@subscribers[index]) == reader.receive()
+    expected = reader.receive()
+    expect @ring.peek(@subscribers[index]).map(delivery => owned(delivery)) == expected
+    expect @ring.receive(@subscribers[index]) == expected
   } else {
     expect @ring.receive(@subscribers[index]) fails NotSubscribed {}
+  }
+}
+
+fn Pair.drain(edit self, index: Int, limit: Limit) {
+  if edit @model.readers[index] is some(reader) {
+    goal = reader.received + limit
+    var expected = List<Delivery<Int>>(), got = List<Delivery<Int>>()
+    while reader.received < goal and reader.receive() is some(delivery) { expected.push(delivery) }
+    @ring.drain(@subscribers[index], delivery => got.push(owned(delivery)), limit)
+    expect got == expected
+  } else {
+    expect @ring.drain(@subscribers[index], _ => {}, limit) fails NotSubscribed {}
+  }
+}
+
+fn owned(delivery: Delivery<read Int>) -> Delivery<Int> {
+  match delivery {
+    :event(event) => :event(event)
+    :missed(gap) => :missed(gap)
   }
 }
 
@@ -153,6 +182,7 @@ fn explore(pair: Pair, depth: Int) {
     :unsubscribe(0),
     :receive(0),
     :receive(1),
+    :drain(0, 1),
   ]
 
   for step in steps {
