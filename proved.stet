@@ -1,11 +1,12 @@
 // This file is only here for its proofs, and the package's users can't import it.
-import ./broadcast { Ring, Start, Subscriber }
+import ./broadcast { Count, Ring, Start, Subscriber }
 
 pub type Call =
   | publish(Text)
   | subscribe(Start)
   | unsubscribe(Subscriber<Text>)
   | receive(Subscriber<Text>)
+  | drain(Subscriber<Text>, Count)
 
 // What one subscriber saw for itself. `seen` has each event that it got, and a none for each that
 // it was told it had missed.
@@ -25,9 +26,7 @@ pub fn follow(edit ring: Ring<Text>, start: Start, calls: [Call]) -> Transcript 
   var seen = List<Text?>()
   for call in calls {
     invariant ring.when_full == old ring.when_full
-    invariant ring.position(reader) is some(position) and position == first + seen.size
-    invariant is_in_order(seen, first, ring) and counts_agree(seen, first, reader, ring)
-    invariant if ring.when_full == :refuse { not seen.has(none) }
+    invariant is_faithful(seen, first, reader, ring)
 
     match call {
       :publish(event) => ring.publish(event) catch _ { continue }
@@ -39,6 +38,17 @@ pub fn follow(edit ring: Ring<Text>, start: Start, calls: [Call]) -> Transcript 
         some(:missed(gap)) => seen.grow_by(gap, none)
         none => {}
       }
+      :drain(other, limit) if other != reader => ring.drain(other, _ => {}, limit) catch _ {
+        continue
+      }
+      :drain(_, limit) => ring.drain(reader, delivery => {
+        invariant is_faithful(seen, first, reader, ring)
+
+        match delivery {
+          :event(event) => seen.push(event)
+          :missed(gap) => seen.grow_by(gap, none)
+        }
+      }, limit)
     }
   }
 
@@ -66,4 +76,13 @@ spec fn counts_agree(
     and progress.received == seen.count(entry => entry is not none)
     and progress.waiting == min(unseen, ring.capacity)
     and progress.received + progress.missed + progress.waiting == ring.published - start
+}
+
+// What holds between one delivery and the next.
+spec fn is_faithful(seen: [Text?], start: Int, reader: Subscriber<Text>, ring: Ring<Text>) -> Bool {
+  ring.position(reader) is some(position)
+    and position == start + seen.size
+    and is_in_order(seen, start, ring)
+    and counts_agree(seen, start, reader, ring)
+    and if ring.when_full == :refuse { not seen.has(none) }
 }
