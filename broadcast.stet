@@ -38,10 +38,11 @@ pub type Subscriber<T> { id: Id<Cursor> }
 
 Subscriber is Equal
 
-// A refused publish. It hands the event back, so that the caller can try again later.
-pub data Full<T: Owned> { event: T }
+// A refused publish. It doesn't hold the event, because a function can't fail with two types from
+// one generic declaration, and so couldn't publish to rings of two event types.
+pub data Full {}
 
-Full<T: Owned> is Shown {
+Full is Shown {
   fn text(self) -> Text {
     "the ring is full, and a subscriber hasn't read its oldest event"
   }
@@ -118,7 +119,8 @@ pub fn Ring.subscriber_count(self) -> Size { @cursors.size() }
 // The position of the oldest event that's held, or 0 if there's none yet.
 fn Ring.oldest(self) -> Count { @published - @slots.size }
 
-// Whether `publish` would accept an event now.
+// Whether `publish` would accept an event now. Ask first if the event can't be copied or made
+// again, since a refused one is dropped.
 pub fn Ring.can_publish(self) -> Bool {
   claim result == not (@when_full == :refuse and @has_unread_ringful())
 
@@ -126,7 +128,7 @@ pub fn Ring.can_publish(self) -> Bool {
 }
 
 // Adds an event. If the ring is full, it takes the place of the oldest, or is refused.
-pub fn Ring.publish(edit self, take event: T) fails Full<T> {
+pub fn Ring.publish(edit self, take event: T) fails Full {
   claim fails == not (old self).can_publish()
   claim if fails { identical(self, old self) }
   claim if succeeds {
@@ -135,7 +137,7 @@ pub fn Ring.publish(edit self, take event: T) fails Full<T> {
 
   claim identical(@cursors, old @cursors)
 
-  if not @can_publish() { fail Full { event } }
+  if not @can_publish() { fail Full {} }
 
   @published = @published.checked_add(1) else panic("publishing 2^63 events would take centuries")
   @history = proof_only(@history + [Entry { event }])

@@ -62,7 +62,7 @@ test "a ring has room for at least one event" {
   expect Capacity.of(0) is none and Capacity.of(-1) is none and Capacity.of(1) == 1
 }
 
-test "a refusing ring hands the event back until the slowest subscriber has read" {
+test "a refusing ring stays full until the slowest subscriber has read" {
   var ring = Ring<Text>.new(2, :refuse)
   quick = ring.subscribe(:next)
   slow = ring.subscribe(:next)
@@ -70,12 +70,12 @@ test "a refusing ring hands the event back until the slowest subscriber has read
   expect ring.receive_all(quick) == [:event("a"), :event("b")]
 
   expect not ring.can_publish()
-  expect ring.publish("c") fails Full { event: "c" }
+  expect ring.publish("c") fails Full {}
   expect ring.published == 2
 
   expect ring.receive(slow) == :event("a")
   ring.publish("c")
-  expect ring.publish("d") fails Full { event: "d" }
+  expect ring.publish("d") fails Full {}
   expect ring.receive_all(slow) == [:event("b"), :event("c")]
 }
 
@@ -95,7 +95,7 @@ test "a refusing ring with no subscribers keeps the newest events, and a replay 
   var ring = Ring<Int>.new(2, :refuse)
   ring.publish_all([1, 2, 3])
   replay = ring.subscribe(:oldest)
-  expect ring.publish(4) fails Full { event: 4 }
+  expect ring.publish(4) fails Full {}
   expect ring.receive_all(replay) == [:event(2), :event(3)]
 }
 
@@ -104,7 +104,7 @@ test "events from before a subscriber's start aren't kept for it" {
   ring.publish_all([1, 2])
   _ = ring.subscribe(:next)
   ring.publish_all([3, 4])
-  expect ring.publish(5) fails Full { event: 5 }
+  expect ring.publish(5) fails Full {}
 }
 
 test "an overwritten event counts as missed before and after its gap is reported" {
@@ -181,7 +181,7 @@ test "an event whose handler fails stays unread, and is still protected" {
   }) fails Declined {}
 
   ring.publish(3)
-  expect ring.publish(4) fails Full { event: 4 }
+  expect ring.publish(4) fails Full {}
   expect ring.receive_all(reader) == [:event(2), :event(3)]
 }
 
@@ -195,15 +195,27 @@ test "a gap whose handler fails is reported again" {
 
 unique type Voucher { number: Int }
 
-test "an event that can't be copied is lent to readers, and survives a refusal" {
+test "an event that can't be copied is lent to readers" {
   var ring = Ring<Voucher>.new(1, :refuse), numbers = List<Int>()
   reader = ring.subscribe(:next)
   ring.publish(Voucher { number: 1 })
-  ring.publish(Voucher { number: 2 }) catch full {
-    ring.drain(reader, delivery => if delivery is :event(voucher) { numbers.push(voucher.number) })
-    ring.publish(take full.event)
-  }
-
+  expect not ring.can_publish()
+  ring.drain(reader, delivery => if delivery is :event(voucher) { numbers.push(voucher.number) })
   expect numbers == [1]
+
+  ring.publish(Voucher { number: 2 })
   expect ring.peek(reader) is some(:event(voucher)) and voucher.number == 2
+}
+
+fn place_order(edit orders: Ring<Int>, edit log: Ring<Text>, order: Int) {
+  orders.publish(order)
+  log.publish("placed {order}")
+}
+
+test "one function can publish to rings of two event types" {
+  var orders = Ring<Int>.new(1, :refuse), log = Ring<Text>.new(1, :overwrite)
+  _ = orders.subscribe(:next)
+  place_order(edit orders, edit log, 1)
+  expect place_order(edit orders, edit log, 2) fails Full {}
+  expect log.published == 1
 }

@@ -102,7 +102,7 @@ fn Pair.publish(edit self) {
   event = @model.published
   is_accepted = @model.publish()
   expect @ring.can_publish() == is_accepted
-  if is_accepted { @ring.publish(event) } else { expect @ring.publish(event) fails Full { event } }
+  if is_accepted { @ring.publish(event) } else { expect @ring.publish(event) fails Full {} }
 }
 
 fn Pair.subscribe(edit self, start: Start) {
