@@ -18,3 +18,14 @@
 6. What other subscribers do never moves my place, and an identifier that was given up never works
    again.
 7. The ring's memory depends only on its capacity and the number of subscribers.
+
+## Other rules
+- A subscriber's starting point is the position of the first event that it's owed, counting accepted
+  events from 0. Events from before it are never counted as missed.
+- An event counts as missed, and no longer as waiting, as soon as it's overwritten, even if the gap
+  hasn't been reported yet.
+- If more events are overwritten after a gap is reported, they're reported as another gap, so two
+  reports can come in a row. No report is of 0 events.
+- A latecomer that replays a full refusing ring blocks publishing until it has read the oldest event.
+- Memory follows the largest number of subscribers that the ring has had at once, and doesn't shrink
+  when they leave.

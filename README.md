@@ -1,2 +1,78 @@
 # broadcast
-A bounded ring of events that any number of subscribers read at their own pace.
+A bounded ring of events that any number of subscribers read at their own pace. When it's full, it
+either overwrites its oldest event and tells slow subscribers exactly how many they missed, or
+refuses to displace anything that a subscriber hasn't read.
+
+Add it with `stet add PATH/TO/THIS/FOLDER you/broadcast`, and then:
+
+```stet
+import you/broadcast { Ring }
+
+fn main() {
+  var log = Ring<Text>.new(2, :overwrite)
+  viewer = log.subscribe(:next)
+  for line in ["one", "two", "three"] { log.publish(line) }
+
+  // Prints "missed 1", "two" and "three".
+  while log.receive(viewer) is some(delivery) {
+    match delivery {
+      :event(line) => Console.print(line)
+      :missed(count) => Console.print("missed {count}")
+    }
+  }
+}
+```
+demo/main.stet has a log viewer and an order pipeline.
+
+| Call | What it does |
+|-|-|
+| `Ring<T>.new(capacity, when_full)` | Makes a ring that will `:overwrite` or `:refuse`. The capacity is at least 1, which `Capacity.of(n)` checks. |
+| `publish(event)` | Adds an event. A refusing ring fails with `Full` if that would displace an unread one. |
+| `can_publish()` | Says whether `publish` would succeed. Ask first if you can't keep a copy of the event, since a refused one is dropped. |
+| `subscribe(start)` | Returns a new `Subscriber<T>`, which starts with the `:next` event or the `:oldest` still held. |
+| `receive(subscriber)` | Returns `:event(copy)` or `:missed(count)` and moves past it, or none if the subscriber has caught up. |
+| `peek(subscriber)` | The same, but lends the event and doesn't move. |
+| `drain(subscriber, visit, max_events)` | Lends `visit` each delivery, up to an optional number of events. If `visit` fails, that delivery stays unread. |
+| `progress(subscriber)` | Returns its `start`, and how many events it has `received`, has `missed` and has `waiting`. |
+| `unsubscribe(subscriber)` | Stops keeping events for it, and returns its final progress. |
+| `slowest()` | Returns a subscriber that's furthest behind, such as one that's blocking the ring. |
+| `capacity`, `when_full`, `published`, `size()`, `subscriber_count()` | The ring's settings and counts. |
+
+- A refusing ring protects events for its current subscribers only, so subscribe before you publish.
+- A gap is a delivery of its own. A reader that makes one call per tick should use `drain` with
+  `max_events`, so that it gets events even when there's a new gap each time.
+- Use an identifier only with the ring that made it. In another ring of the same event type, it may
+  name someone else. After `unsubscribe`, reading with it fails with `NotSubscribed`, and `progress`
+  and `unsubscribe` return none.
+- No call waits. To share a ring between tasks, put it behind a port, as tests/tasks.tests does.
+
+## Cost
+Each event has a count of the cursors that point at it, so `publish` finds out whether the slowest
+reader is in its way by looking at one number. `slowest` looks at every subscriber. Publishing,
+reading an event, leaving and joining (amortized) take constant time: bench/main.stet measures about
+5 ns a call for Int events, with one subscriber or a million.
+
+The room for events is allocated when the ring is made, and each subscriber adds about 40 bytes,
+which a later subscriber reuses. An event is kept for replay until it's displaced, even if everyone
+has read it.
+
+## What's proved
+- However the calls are mixed, a subscriber gets events in publication order with no repeats, and
+  each gap is reported with its exact size before the next event (proved.stet).
+- Its counts match what it was given, and received, missed and waiting add up to everything
+  published since its start.
+- In a refusing ring, no subscriber misses anything.
+- A publish is refused exactly when the ring is a refusing one and some subscriber has a whole
+  ringful unread. A refused publish changes nothing.
+- `receive` and `peek` return none only when the subscriber has caught up, and report a gap only for
+  events that have been overwritten.
+- The ring holds just the newest events that fit its capacity.
+- Subscribing, leaving and reading change no event and nobody else's place.
+
+The proofs are checked for rings of Text (and of Int, for single calls), and `drain`'s for the
+closures in this package.
+
+These are only tested, mostly against a plain model: that `drain` stops at the right point and keeps
+a delivery whose handler failed, that an identifier which was given up never works again, and
+sharing between tasks. Speed and memory were measured by hand. These are checked at run time, and
+panic: a capacity below 1, a negative `max_events`, and a ring's 2^63rd event.
