@@ -66,13 +66,15 @@ has read it.
   ringful unread. A refused publish changes nothing.
 - `receive` and `peek` return none only when the subscriber has caught up, and report a gap only for
   events that have been overwritten.
+- A `drain` that succeeds has given every waiting event, up to `max_events`.
 - The ring holds just the newest events that fit its capacity.
 - Subscribing, leaving and reading change no event and nobody else's place.
 
 The proofs are checked for rings of Text (and of Int, for single calls), and `drain`'s for the
 closures in this package.
 
-These are only tested, mostly against a plain model: that `drain` stops at the right point and keeps
-a delivery whose handler failed, that an identifier which was given up never works again, and
-sharing between tasks. Speed and memory were measured by hand. These are checked at run time, and
-panic: a capacity below 1, a negative `max_events`, and a ring's 2^63rd event.
+These are only tested: that `drain` keeps a delivery whose handler failed, and fails for no other
+reason than that or `NotSubscribed`; that an identifier which was given up never works again; and
+sharing between tasks. Every call is also compared with a plain model. Speed and memory were measured
+by hand. These are checked at run time, and panic: a capacity below 1, a negative `max_events`, and a
+ring's 2^63rd event.

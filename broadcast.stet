@@ -270,14 +270,25 @@ pub fn Ring.drain<T: Owned, E>(
   max_events: Count = Int.max_value(),
 ) fails NotSubscribed | E {
   claim @changed_only(subscriber, old self)
+  claim if succeeds {
+    (old self).progress(subscriber) is some(before)
+      and @progress(subscriber) is some(after)
+      and after.received == before.received + min(max_events, before.waiting)
+  }
 
-  var events_left = max_events
-  while @peek(subscriber) is some(delivery) and events_left > 0 {
-    invariant @changed_only(subscriber, old self)
+  var event_count: Count = 0
+  while @peek(subscriber) is some(delivery) and event_count < max_events {
+    invariant event_count <= max_events and @changed_only(subscriber, old self)
+    invariant if (old self).progress(subscriber) is some(before) {
+      @progress(subscriber) is some(now)
+        and now.received == before.received + event_count
+        and now.waiting == before.waiting - event_count
+    }
+
     decreases @published - (@position(subscriber) else 0)
 
     visit(delivery)
-    if delivery is :event(_) { events_left -= 1 }
+    if delivery is :event(_) { event_count += 1 }
     @advance(subscriber)
   }
 }
