@@ -6,6 +6,10 @@
   subscribers a refusing ring accepts everything, and keeps the newest events for replay. Otherwise
   an event that's older than every subscriber would block the ring for good. A pipeline that must
   lose nothing has to subscribe before it publishes.
+- **Is a safe identifier worth a grant?** Code with no grant gives equal rings equal identifiers, so
+  one ring's identifier could take an event from another ring's subscriber, unnoticed. We chose to
+  rule that out, and so an importer has to write `may use tasks`, and `subscribe` can't be called in
+  a default or in pure code. The other way would be for callers to give each ring a name of its own.
 
 ## Rules that must always hold
 1. I get events in the order they were published, and never the same one twice.
@@ -18,6 +22,7 @@
 6. What other subscribers do never moves my place, and an identifier that was given up never works
    again.
 7. The ring's memory depends only on its capacity and the number of subscribers.
+8. Nobody can read my events or end my subscription with an identifier from another ring.
 
 ## Other rules
 - A subscriber's starting point is the position of the first event that it's owed, counting accepted
@@ -27,5 +32,7 @@
 - If more events are overwritten after a gap is reported, they're reported as another gap, so two
   reports can come in a row. No report is of 0 events.
 - A latecomer that replays a full refusing ring blocks publishing until it has read the oldest event.
+- A copy of a ring keeps the subscribers that it had, and each has its own place in both. An
+  identifier that's handed out later works only in the copy that made it.
 - Memory follows the largest number of subscribers that the ring has had at once, and doesn't shrink
   when they leave.

@@ -3,7 +3,8 @@ A bounded ring of events that any number of subscribers read at their own pace. 
 either overwrites its oldest event and tells slow subscribers exactly how many they missed, or
 refuses to displace anything that a subscriber hasn't read.
 
-Add it with `stet add PATH/TO/THIS/FOLDER you/broadcast`, and then:
+Add it with `stet add PATH/TO/THIS/FOLDER you/broadcast`, and write `may use tasks` below its entry
+in your package.stet. It needs that only for `tasks.Notify.new`, which makes each identifier unique.
 
 ```stet
 import you/broadcast { Ring }
@@ -41,9 +42,8 @@ demo/main.stet has a log viewer and an order pipeline.
 - A refusing ring protects events for its current subscribers only, so subscribe before you publish.
 - A gap is a delivery of its own. A reader that makes one call per tick should use `drain` with
   `max_events`, so that it gets events even when there's a new gap each time.
-- Use an identifier only with the ring that made it. In another ring of the same event type, it may
-  name someone else. After `unsubscribe`, reading with it fails with `NotSubscribed`, and `progress`
-  and `unsubscribe` return none.
+- An identifier works only with the ring that made it. In another ring, or after `unsubscribe`,
+  reading with it fails with `NotSubscribed`, and `progress` and `unsubscribe` return none.
 - No call waits. To share a ring between tasks, put it behind a port, as tests/tasks.tests does.
 
 ## Cost
@@ -52,7 +52,7 @@ reader is in its way by looking at one number. `slowest` looks at every subscrib
 reading an event, leaving and joining (amortized) take constant time: bench/main.stet measures about
 5 ns a call for Int events, with one subscriber or a million.
 
-The room for events is allocated when the ring is made, and each subscriber adds about 40 bytes,
+The room for events is allocated when the ring is made, and each subscriber adds about 50 bytes,
 which a later subscriber reuses. An event is kept for replay until it's displaced, even if everyone
 has read it.
 

@@ -9,6 +9,7 @@ pub module
 must only panic explicitly
 
 import idmap { Id, IdMap }
+import tasks
 
 pub type Capacity = Size where it >= 1
 
@@ -32,9 +33,9 @@ pub type Delivery<T> = event(T) | missed(Count)
 // even if the gap hasn't been reported yet.
 pub data Progress { start: Count, received: Count, missed: Count, waiting: Count }
 
-// Identifies a subscriber. The T keeps it from being used with a ring of another event type, but
-// nothing ties it to one ring, so use it only with the ring that it came from.
-pub type Subscriber<T> { id: Id<Cursor> }
+// Identifies a subscriber of one ring. Every ring hands out the same ids, so the cursor that an id
+// finds has to have the same key too.
+pub type Subscriber<T> { id: Id<Cursor>, key: SubscriberKey }
 
 Subscriber is Equal
 
@@ -54,8 +55,12 @@ NotSubscribed is Shown {
   fn text(self) -> Text { "the ring has no such subscriber" }
 }
 
+// No two calls of `Notify.new` return the same value, in any ring or on any core. Nothing here
+// waits on one.
+type SubscriberKey = tasks.Notify
+
 // Of the events in `start..next`, `skipped` were reported as missed, and the rest were received.
-type Cursor { start: Count, next: Count, skipped: Count = 0 }
+type Cursor { key: SubscriberKey, start: Count, next: Count, skipped: Count = 0 }
 
 // `cursor_count` is how many cursors point at this event. No cursor in a refusing ring is behind
 // the oldest event, so that event's count says whether anyone still needs it, with no search for
@@ -119,6 +124,12 @@ pub fn Ring.subscriber_count(self) -> Size { @cursors.size() }
 // The position of the oldest event that's held, or 0 if there's none yet.
 fn Ring.oldest(self) -> Count { @published - @slots.size }
 
+// Returns a subscriber's cursor, or none if it has left or belongs to another ring.
+fn Ring.cursor_of(self, subscriber: Subscriber<T>) -> Cursor? {
+  cursor = try @cursors.get(subscriber.id)
+  if cursor.key == subscriber.key { cursor } else { none }
+}
+
 // Whether `publish` would accept an event now. Ask first if the event can't be copied or made
 // again, since a refused one is dropped.
 pub fn Ring.can_publish(self) -> Bool {
@@ -146,8 +157,8 @@ pub fn Ring.publish(edit self, take event: T) fails Full {
   @caught_up_count = 0
 }
 
-// Adds a subscriber, under an identifier that this ring has never handed out before.
-pub fn Ring.subscribe(edit self, start: Start) -> Subscriber<T> {
+// Adds a subscriber, under an identifier that no ring has handed out before.
+pub fn Ring.subscribe(edit self, start: Start) -> Subscriber<T> uses tasks {
   claim (old self).progress(result) is none
   claim @progress(result) is some(progress)
     and progress.received == 0
@@ -156,6 +167,9 @@ pub fn Ring.subscribe(edit self, start: Start) -> Subscriber<T> {
   claim @position(result) == @progress(result)?.start
   claim @changed_only(result, old self)
 
+  // A user's grant of tasks is only for the key.
+  claim never uses tasks except [tasks.Notify.new]
+
   oldest = @oldest()
   next = match start {
     :next => @published
@@ -163,7 +177,8 @@ pub fn Ring.subscribe(edit self, start: Start) -> Subscriber<T> {
   }
 
   count_arrival(edit @slots, edit @caught_up_count, next - oldest)
-  Subscriber { id: @cursors.add(Cursor { start: next, next }) }
+  key = SubscriberKey.new()
+  Subscriber { id: @cursors.add(Cursor { key, start: next, next }), key }
 }
 
 // Removes a subscriber, so that no event is kept for it. Returns its final progress, or none if it
@@ -195,7 +210,7 @@ pub fn Ring.progress(self, subscriber: Subscriber<T>) -> Progress? {
 
   claim if @when_full == :refuse and result is some(progress) { progress.missed == 0 }
 
-  cursor = try @cursors.get(subscriber.id)
+  cursor = try @cursor_of(subscriber)
   first_waiting = max(cursor.next, @oldest())
   Progress {
     start: cursor.start,
@@ -215,7 +230,7 @@ pub fn Ring.slowest(self) -> Subscriber<T>? {
   }
 
   index = try @cursors.values.find_min_by(cursor => cursor.next)
-  Subscriber { id: @cursors.id_at(index) }
+  Subscriber { id: @cursors.id_at(index), key: @cursors.values[index].key }
 }
 
 // Returns the subscriber's next delivery without moving past it or copying its event, or returns
@@ -230,7 +245,7 @@ pub fn Ring.peek(self, subscriber: Subscriber<T>) -> Delivery<read T>? fails Not
     }
   }
 
-  cursor = @cursors.get(subscriber.id) else fail NotSubscribed {}
+  cursor = @cursor_of(subscriber) else fail NotSubscribed {}
   index = cursor.next - @oldest()
   if index < 0 { return :missed(-index) }
   :event((try @slots.get(index)).event)
@@ -320,8 +335,15 @@ fn count_arrival<T: Owned>(edit slots: Deque<Slot<T>>, edit caught_up_count: Siz
 // The claims above are written in terms of these definitions, which are never compiled.
 
 // The position of the first event that a subscriber has neither received nor been told it missed.
-pub spec fn Ring.position(self, subscriber: Subscriber<T>) -> Int? {
-  @cursors.get(subscriber.id)?.next
+pub spec fn Ring.position(self, subscriber: Subscriber<T>) -> Int? { @place(subscriber)?.next }
+
+// The cursor that was made for this very identifier, if the ring still has it.
+spec fn Ring.place(self, subscriber: Subscriber<T>) -> Cursor? {
+  if @cursors.get(subscriber.id) is some(cursor) and cursor.key == subscriber.key {
+    cursor
+  } else {
+    none
+  }
 }
 
 // Whether some subscriber has as many events left to read as the ring can hold.
@@ -334,9 +356,7 @@ pub spec fn Ring.changed_only(self, subscriber: Subscriber<T>, before: Ring<T>) 
   identical(@history, before.history)
     and @capacity == before.capacity
     and @when_full == before.when_full
-    and every other: Subscriber<T> {
-      other == subscriber or @cursors.get(other.id) == before.cursors.get(other.id)
-    }
+    and every other: Subscriber<T> { other == subscriber or @place(other) == before.place(other) }
 }
 
 spec fn cursors_at(cursors: [Cursor], position: Int) -> Int {

@@ -74,9 +74,18 @@ type Step =
   | unsubscribe(Pick)
   | receive(Pick)
   | drain(Pick, Limit)
+  | use_stranger(Pick)
 
-// The ring and the model, with an identifier for each of the model's readers.
-type Pair { ring: Ring<Int>, model: Model, subscribers: List<Subscriber<Int>> = [] }
+// The ring and the model, with an identifier for each of the model's readers. The `strangers` come
+// from a second ring that has the same comings and goings, so each is as like a subscriber's
+// identifier as it can be.
+type Pair {
+  ring: Ring<Int>,
+  model: Model,
+  subscribers: List<Subscriber<Int>> = [],
+  other_ring: Ring<Int> = Ring.new(1, :refuse),
+  strangers: List<Subscriber<Int>> = [],
+}
 
 fn Pair.new(capacity: SmallCapacity, when_full: WhenFull) -> Pair {
   Pair { ring: Ring.new(capacity, when_full), model: Model { capacity, when_full } }
@@ -93,6 +102,7 @@ fn Pair.take_step(edit self, step: Step) {
     :unsubscribe(pick) => if @picked(pick) is some(index) { @unsubscribe(index) }
     :receive(pick) => if @picked(pick) is some(index) { @receive(index) }
     :drain(pick, limit) => if @picked(pick) is some(index) { @drain(index, limit) }
+    :use_stranger(pick) => if @picked(pick) is some(index) { @use_stranger(index) }
   }
 
   @expect_agreement()
@@ -110,11 +120,13 @@ fn Pair.subscribe(edit self, start: Start) {
   expect not @subscribers.has(subscriber)
   @subscribers.push(subscriber)
   @model.subscribe(start)
+  @strangers.push(@other_ring.subscribe(start))
 }
 
 fn Pair.unsubscribe(edit self, index: Int) {
   reader = @model.readers[index].take()
   expect @ring.unsubscribe(@subscribers[index]) == reader?.progress()
+  @other_ring.unsubscribe(@strangers[index])
 }
 
 fn Pair.receive(edit self, index: Int) {
@@ -137,6 +149,14 @@ fn Pair.drain(edit self, index: Int, limit: Limit) {
   } else {
     expect @ring.drain(@subscribers[index], _ => {}, limit) fails NotSubscribed {}
   }
+}
+
+fn Pair.use_stranger(edit self, index: Int) {
+  stranger = @strangers[index]
+  expect @ring.peek(stranger) fails NotSubscribed {}
+  expect @ring.receive(stranger) fails NotSubscribed {}
+  expect @ring.drain(stranger, _ => {}) fails NotSubscribed {}
+  expect @ring.progress(stranger) is none and @ring.unsubscribe(stranger) is none
 }
 
 fn owned(delivery: Delivery<read Int>) -> Delivery<Int> {
