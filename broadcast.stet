@@ -106,6 +106,13 @@ pub type Ring<T: Owned> {
     }
   }
 
+  // These hold for any method that's added later, too.
+  claim every pub method { @capacity == old @capacity and @when_full == old @when_full }
+  claim every pub method except [publish] { identical(@history, old @history) }
+  claim every pub method except [subscribe, unsubscribe] {
+    @subscriber_count() == (old self).subscriber_count()
+  }
+
 // Makes an empty ring, and allocates the room for all of its events.
 pub fn Ring.new(capacity: Capacity, when_full: WhenFull) -> Ring<T> {
   claim result.capacity == capacity and result.when_full == when_full
@@ -117,12 +124,20 @@ pub fn Ring.new(capacity: Capacity, when_full: WhenFull) -> Ring<T> {
 }
 
 // How many events the ring holds, whether or not they've been read.
-pub fn Ring.size(self) -> Size { @slots.size }
+pub fn Ring.size(self) -> Size {
+  claim result == min(@published, @capacity)
+
+  @slots.size
+}
 
 pub fn Ring.subscriber_count(self) -> Size { @cursors.size() }
 
 // The position of the oldest event that's held, or 0 if there's none yet.
-fn Ring.oldest(self) -> Count { @published - @slots.size }
+fn Ring.oldest(self) -> Count {
+  claim result == max(@published - @capacity, 0)
+
+  @published - @slots.size
+}
 
 // Returns a subscriber's cursor, or none if it has left or belongs to another ring.
 fn Ring.cursor_of(self, subscriber: Subscriber<T>) -> Cursor? {
@@ -166,6 +181,7 @@ pub fn Ring.subscribe(edit self, start: Start) -> Subscriber<T> uses tasks {
     and progress.waiting == if start == :oldest { min(@published, @capacity) } else { 0 }
   claim @position(result) == @progress(result)?.start
   claim @changed_only(result, old self)
+  claim @subscriber_count() == (old self).subscriber_count() + 1
 
   // A user's grant of tasks is only for the key.
   claim never uses tasks except [tasks.Notify.new]
@@ -186,6 +202,7 @@ pub fn Ring.subscribe(edit self, start: Start) -> Subscriber<T> uses tasks {
 pub fn Ring.unsubscribe(edit self, subscriber: Subscriber<T>) -> ignorable Progress? {
   claim result == (old self).progress(subscriber) and @progress(subscriber) is none
   claim @changed_only(subscriber, old self)
+  claim @subscriber_count() == (old self).subscriber_count() - Int(result is not none)
 
   progress = try @progress(subscriber)
   index = @cursors.at(subscriber.id).next - @oldest()
@@ -294,6 +311,7 @@ pub fn Ring.drain<T: Owned, E>(
   var event_count: Count = 0
   while @peek(subscriber) is some(delivery) and event_count < max_events {
     invariant event_count <= max_events and @changed_only(subscriber, old self)
+    invariant @subscriber_count() == (old self).subscriber_count()
     invariant if (old self).progress(subscriber) is some(before) {
       @progress(subscriber) is some(now)
         and now.received == before.received + event_count
