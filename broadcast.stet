@@ -301,6 +301,7 @@ pub fn Ring.drain<T: Owned, E>(
   visit: fn(Delivery<read T>) fails E,
   max_events: Count = Int.max_value(),
 ) fails NotSubscribed | E {
+  claim (fails NotSubscribed) == ((old self).position(subscriber) is none)
   claim @changed_only(subscriber, old self)
   claim if succeeds {
     (old self).progress(subscriber) is some(before)

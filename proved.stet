@@ -55,6 +55,66 @@ pub fn follow(edit ring: Ring<Text>, start: Start, calls: [Call]) -> Transcript 
   Transcript { reader, start: first, seen }
 }
 
+// A drain with no limit hands over every waiting event, after any gap, and leaves nothing behind.
+// Returns how many events the handler got.
+pub fn drain_all(edit ring: Ring<Text>, reader: Subscriber<Text>) -> Count {
+  spec before = (old ring).progress(reader)
+
+  claim fails == (before is none)
+  claim if succeeds {
+    result == before?.waiting and ring.position(reader) == ring.published
+  }
+
+  var event_count: Count = 0
+  ring.drain(reader, delivery => {
+    invariant if before is some(was) {
+      ring.progress(reader) is some(now) and now.received == was.received + event_count
+    }
+
+    if delivery is :event(_) { event_count += 1 }
+  })
+
+  event_count
+}
+
+// How a drain went, by its handler's own account. `handled` counts the events that it accepted, and
+// those in the gaps that it accepted.
+pub data Attempt { handled: Count = 0, has_declined: Bool = false, has_failed: Bool = false }
+
+data Declined {}
+
+// Drains with a handler that accepts `patience` deliveries and fails on the next.
+pub fn drain_impatiently(
+  edit ring: Ring<Text>,
+  reader: Subscriber<Text>,
+  limit: Count,
+  patience: Count,
+) -> Attempt {
+  spec from = (old ring).position(reader)
+
+  // The reader has moved past just what the handler accepted, so what it declined is next in line.
+  claim if from is some(start) { ring.position(reader) == start + result.handled }
+  claim result.has_failed == (result.has_declined or from is none)
+
+  var attempt = Attempt {}, left = patience
+  ring.drain(reader, delivery => {
+    invariant if from is some(start) { ring.position(reader) == start + attempt.handled }
+    invariant not attempt.has_declined and not attempt.has_failed
+
+    if left == 0 {
+      attempt.has_declined = true
+      fail Declined {}
+    }
+
+    left -= 1
+    attempt.handled += if delivery is :missed(gap) { gap } else { 1 }
+  }, limit) catch _ {
+    attempt.has_failed = true
+  }
+
+  attempt
+}
+
 // Each event that was seen is in just the place that it has in the publication order. A repeat, a
 // swap, or a gap that was reported late or with the wrong size, would put one out of place.
 spec fn is_in_order(seen: [Text?], start: Int, ring: Ring<Text>) -> Bool {

@@ -1,5 +1,5 @@
 // The model's rings are tiny, so these tests look for limits that only a large ring would reach.
-import broadcast { Full, Ring }
+import broadcast { Full, Progress, Ring }
 
 // More than 16 bits can count.
 const many = 70_000
@@ -31,6 +31,19 @@ test "a large ring holds its whole capacity, and replays it" {
 
   for event in 5..many + 5 { expect ring.receive(reader) == :event(event) }
   expect ring.receive(reader) is none
+}
+
+test "a drain with no limit gives a large gap, and then everything that's waiting" {
+  var ring = Ring<Int>.new(many, :overwrite), got = List<Int>(), gaps = List<Int>()
+  reader = ring.subscribe(:next)
+  for event in 0..2 * many { ring.publish(event) }
+  ring.drain(reader, delivery => match delivery {
+    :event(event) => got.push(event)
+    :missed(gap) => gaps.push(gap)
+  })
+
+  expect gaps == [many] and got == List.filled_by(many, index => many + index)
+  expect ring.progress(reader) == Progress { start: 0, received: many, missed: many, waiting: 0 }
 }
 
 test "an identifier that was given up stays dead, however often its place is reused" {
