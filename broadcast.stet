@@ -203,6 +203,7 @@ pub fn Ring.unsubscribe(edit self, subscriber: Subscriber<T>) -> ignorable Progr
   claim result == (old self).progress(subscriber) and @progress(subscriber) is none
   claim @changed_only(subscriber, old self)
   claim @subscriber_count() == (old self).subscriber_count() - Int(result is not none)
+  claim if result is none { identical(self, old self) }
 
   progress = try @progress(subscriber)
   index = @cursors.at(subscriber.id).next - @oldest()
@@ -272,6 +273,7 @@ pub fn Ring.peek(self, subscriber: Subscriber<T>) -> Delivery<read T>? fails Not
 pub fn Ring.receive<T: Owned + Copy>(edit self, subscriber: Subscriber<T>) -> Delivery<T>?
     fails NotSubscribed {
   claim fails == ((old self).position(subscriber) is none)
+  claim if fails { identical(self, old self) }
   claim @changed_only(subscriber, old self)
   claim if succeeds
       and (old self).position(subscriber) is some(from)
@@ -302,6 +304,7 @@ pub fn Ring.drain<T: Owned, E>(
   max_events: Count = Int.max_value(),
 ) fails NotSubscribed | E {
   claim (fails NotSubscribed) == ((old self).position(subscriber) is none)
+  claim if fails NotSubscribed(_) { identical(self, old self) }
   claim @changed_only(subscriber, old self)
   claim if succeeds {
     (old self).progress(subscriber) is some(before)

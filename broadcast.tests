@@ -183,6 +183,16 @@ test "a subscriber from before a ring was copied has its own place in each copy"
   expect original.receive_all(reader) == [:event(1)]
 }
 
+test "a ring that was copied while in use doesn't accept the copy's new identifiers" {
+  var original = Ring<Text>.new(1, :refuse)
+  early = original.subscribe(:next)
+  var duplicate = copy original
+  stranger = duplicate.subscribe(:next)
+  own = original.subscribe(:next)
+  original.unsubscribe(early)
+  expect_refusal(edit original, stranger, own)
+}
+
 // No real run could get this far, so the test starts the count just short of the limit.
 test "counts are exact up to the largest Int" {
   var ring = Ring<Int>.new(1, :overwrite)
