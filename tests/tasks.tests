@@ -1,11 +1,11 @@
 // A ring has one owner, so tasks share it through a port, as they would in a user's program.
-import broadcast { Delivery, Ring, Subscriber }
+import broadcast { Delivery, Progress, Ring, Subscriber }
 import tasks
 
 // The number of the publisher, and how many events it had sent before this one.
 type Event = (Int, Int)
 
-shared port Events = Ring<Event> { publish, subscribe, receive }
+shared port Events = Ring<Event> { publish, subscribe, unsubscribe, receive }
 
 const publishers = 2
 const events_each = 6
@@ -74,5 +74,42 @@ test "tasks that share an overwriting ring agree on where each event stands" {
       numbers = numbers_from(publisher, seen)
       for index in 1..numbers.size { expect numbers[index - 1] < numbers[index] }
     }
+  }
+}
+
+// Joins after a pause, reads what it can for a while, and leaves. Returns its final progress and
+// the events that it got.
+fn visit_briefly(pause: Duration) -> (Progress, List<Event?>) {
+  _ = tasks.sleep(pause)
+  visitor = Events.subscribe(:oldest)
+  var seen = List<Event?>()
+  for _ in 0..3 {
+    _ = tasks.sleep(1ms)
+    match Events.receive(visitor) {
+      some(:event(event)) => seen.push(event)
+      some(:missed(gap)) => seen.grow_by(gap, none)
+      none => {}
+    }
+  }
+
+  progress = Events.unsubscribe(visitor) else panic("another task ended this subscription")
+  (progress, seen)
+}
+
+test "tasks that join and leave a refusing ring see an unbroken part of what the others do" {
+  ((quick, slow), visits) = with Events = Ring<Event>.new(2, :refuse) {
+    simulate(
+      only: [],
+      () => tasks.all(
+        run_together,
+        () => tasks.map([2ms, 2ms, 7ms], pause => visit_briefly(pause)),
+      ),
+    )
+  }
+
+  expect quick == slow and not quick.has(none)
+  for (progress, seen) in visits {
+    expect progress.received == seen.size and progress.missed == 0
+    expect seen == quick[progress.start..progress.start + seen.size]
   }
 }
