@@ -141,6 +141,8 @@ fn Ring.oldest(self) -> Count {
 
 // Returns a subscriber's cursor, or none if it has left or belongs to another ring.
 fn Ring.cursor_of(self, subscriber: Subscriber<T>) -> Cursor? {
+  claim result == @place(subscriber)
+
   cursor = try @cursors.get(subscriber.id)
   if cursor.key == subscriber.key { cursor } else { none }
 }

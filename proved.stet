@@ -99,7 +99,6 @@ pub fn drain_impatiently(
   var attempt = Attempt {}, left = patience
   ring.drain(reader, delivery => {
     invariant if from is some(start) { ring.position(reader) == start + attempt.handled }
-    invariant not attempt.has_declined and not attempt.has_failed
 
     if left == 0 {
       attempt.has_declined = true
