@@ -50,7 +50,7 @@ demo/main.stet has a log viewer and an order pipeline.
 Each event has a count of the cursors that point at it, so `publish` finds out whether the slowest
 reader is in its way by looking at one number. `slowest` looks at every subscriber. Publishing,
 reading an event, leaving and joining (amortized) take constant time: bench/main.stet measures about
-5 ns a call for Int events, with one subscriber or a million.
+4 to 9 ns a call for Int events, with one subscriber or a million.
 
 The room for events is allocated when the ring is made, and each subscriber adds about 50 bytes,
 which a later subscriber reuses. An event is kept for replay until it's displaced, even if everyone
@@ -66,15 +66,32 @@ has read it.
   ringful unread. A refused publish changes nothing.
 - `receive` and `peek` return none only when the subscriber has caught up, and report a gap only for
   events that have been overwritten.
-- A `drain` that succeeds has given every waiting event, up to `max_events`.
+- A `drain` that succeeds has given every waiting event, up to `max_events`. With no limit, it leaves
+  the subscriber caught up.
+- A `drain` fails only if its handler does or the identifier isn't subscribed. The subscriber moves
+  past just what the handler accepted, so a delivery that it failed on stays next in line.
 - The ring holds just the newest events that fit its capacity.
-- Subscribing, leaving and reading change no event and nobody else's place.
+- Subscribing, leaving and reading change no event and nobody else's place. No call changes the
+  capacity or the mode.
+- `subscriber_count` starts at 0, and changes only by one for each subscriber that joins or leaves.
+- `slowest` names a current subscriber that nobody is behind, whenever there are any.
+- Subscribing makes just one identifier work, which is the one that it returns, and leaving stops
+  it. Reading or leaving with an identifier that doesn't work is refused, and changes nothing.
 
 The proofs are checked for rings of Text (and of Int, for single calls), and `drain`'s for the
-closures in this package.
+closures in this package. They're about calls that return, and rely on the standard library's claims.
 
-These are only tested: that `drain` keeps a delivery whose handler failed, and fails for no other
-reason than that or `NotSubscribed`; that an identifier which was given up never works again; and
-sharing between tasks. Every call is also compared with a plain model. Speed and memory were measured
-by hand. These are checked at run time, and panic: a capacity below 1, a negative `max_events`, and a
-ring's 2^63rd event.
+## What's only tested
+- No identifier is handed out twice, by one ring or by two. That's what keeps an identifier from
+  working in another ring, or again after it was given up.
+- Memory depends only on the capacity and the number of subscribers. A busy ring of Ints allocates
+  nothing (tests/memory.tests), and a built program's peak stays under 8 MB through 20 million rounds
+  of Text events (test/memory.sh).
+- Tasks can share a ring, while they publish, read, join and leave.
+- The example above works in a new program, with just the one grant (test/readme.sh).
+
+Every call is also compared with a plain model on small rings, and tests/large.tests tries 70,000
+events and subscribers. Speed was measured by hand.
+
+These are checked at run time, and panic: a capacity below 1, a negative `max_events`, and a ring's
+2^63rd event.
