@@ -31,7 +31,8 @@
   hasn't been reported yet.
 - If more events are overwritten after a gap is reported, they're reported as another gap, so two
   reports can come in a row. No report is of 0 events.
-- A latecomer that replays a full refusing ring blocks publishing until it has read the oldest event.
+- A latecomer that replays a full refusing ring blocks publishing until it has read the oldest
+  event.
 - A copy of a ring keeps the subscribers that it had, and each has its own place in both. An
   identifier that's handed out later works only in the copy that made it.
 - Memory follows the largest number of subscribers that the ring has had at once, and doesn't shrink

@@ -66,8 +66,8 @@ has read it.
   ringful unread. A refused publish changes nothing.
 - `receive` and `peek` return none only when the subscriber has caught up, and report a gap only for
   events that have been overwritten.
-- A `drain` that succeeds has given every waiting event, up to `max_events`. With no limit, it leaves
-  the subscriber caught up.
+- A `drain` that succeeds has given every waiting event, up to `max_events`. With no limit, it
+  leaves the subscriber caught up.
 - A `drain` fails only if its handler does or the identifier isn't subscribed. The subscriber moves
   past just what the handler accepted, so a delivery that it failed on stays next in line.
 - The ring holds just the newest events that fit its capacity.
@@ -85,8 +85,8 @@ closures in this package. They're about calls that return, and rely on the stand
 - No identifier is handed out twice, by one ring or by two. That's what keeps an identifier from
   working in another ring, or again after it was given up.
 - Memory depends only on the capacity and the number of subscribers. A busy ring of Ints allocates
-  nothing (tests/memory.tests), and a built program's peak stays under 8 MB through 20 million rounds
-  of Text events (test/memory.sh).
+  nothing (tests/memory.tests), and a built program's peak stays under 8 MB through 20 million
+  rounds of Text events (test/memory.sh).
 - Tasks can share a ring, while they publish, read, join and leave.
 - The example above works in a new program, with just the one grant (test/readme.sh).
 
