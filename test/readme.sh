@@ -1,5 +1,5 @@
 #!/bin/sh
-# Adds the package to a new program as README.md says to, and runs the example there.
+# Adds the package to a new program as README.md says to, and releases and runs the example there.
 set -eu
 
 package=$PWD
@@ -15,5 +15,6 @@ sed -n '/^```stet$/,/^```$/p' "$package/README.md" | sed '/^```/d' > src/main.st
 stet add "$package" you/broadcast || [ $? -eq 3 ]
 echo '  may use tasks' >> package.stet
 
-stet run > printed
+stet release
+out/main > printed
 printf 'missed 1\ntwo\nthree\n' | diff - printed
