@@ -1,0 +1,38 @@
+#!/bin/sh
+# A program can be released whichever of the ring's calls it makes. What a release has to prove
+# depends on the calls that it reaches, so each gets a program of its own.
+set -eu
+. test/helpers/new_program.sh
+
+status=0
+
+# Releases a program that runs the statement $1, and expects it to print $2.
+try_call() {
+  cat > src/main.stet <<END
+import you/broadcast { Ring }
+
+data Order { item: Text }
+
+fn show<T: Shown>(value: T) { Console.print("{value}") }
+
+fn main() {
+  var orders = Ring<Order>.new(1, :refuse)
+  worker = orders.subscribe(:next)
+  orders.publish(Order { item: "lamp" })
+  $1
+}
+END
+
+  if ! stet release || [ "$(out/main)" != "$2" ]; then
+    echo "FAILED: $1"
+    status=1
+  fi
+}
+
+try_call 'show((orders.size(), orders.subscriber_count(), orders.slowest() == worker))' '(1, 1, true)'
+try_call 'show(orders.progress(worker)?.waiting else -1)' 1
+try_call 'show(orders.unsubscribe(worker)?.waiting else -1)' 1
+try_call 'if orders.peek(worker) is some(:event(order)) { show(order.item) }' lamp
+try_call 'if orders.receive(worker) is some(:event(order)) { show(order.item) }' lamp
+try_call 'orders.drain(worker, delivery => if delivery is :event(order) { show(order.item) })' lamp
+exit $status

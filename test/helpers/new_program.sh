@@ -1,0 +1,14 @@
+# A script sources this to move into a new program, which has added the package as README.md says
+# to. It only lacks a src/main.stet, and is removed when the script ends.
+
+package=$PWD
+program=$(mktemp -d)
+trap 'rm -rf "$program"' EXIT
+cd "$program"
+
+mkdir src
+echo 'stet 2' > package.stet
+
+# It exits with 3 when it has installed a package that needs a grant.
+stet add "$package" you/broadcast || [ $? -eq 3 ]
+echo '  may use tasks' >> package.stet
