@@ -6,8 +6,6 @@
 
 pub module
 
-must only panic explicitly
-
 import idmap { Id, IdMap }
 import tasks
 

@@ -1,4 +1,9 @@
 // This file is only here for its proofs, and the package's users can't import it.
+
+// This covers broadcast.stet too. It can't go there, since every importer's release would then have
+// to prove the ring's guards again, and those rest on claims that an importer's release may skip.
+must only panic explicitly
+
 import ./broadcast { Count, Ring, Start, Subscriber }
 
 pub type Call =
@@ -106,7 +111,8 @@ pub fn drain_impatiently(
     }
 
     left -= 1
-    attempt.handled += if delivery is :missed(gap) { gap } else { 1 }
+    covered = if delivery is :missed(gap) { gap } else { 1 }
+    attempt.handled = attempt.handled.checked_add(covered) else panic("a ring's events fit an Int")
   }, limit) catch _ {
     attempt.has_failed = true
   }
