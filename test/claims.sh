@@ -1,6 +1,6 @@
 #!/bin/sh
-# A program can rest claims of its own on the ring's. Its release then proves the ring's claims
-# again, without the searches that are saved in proofs/, since `stet add` doesn't copy those.
+# A program can rest claims of its own on each of the ring's calls. Its release then proves the
+# ring's claims again, without the searches in proofs/, which `stet add` doesn't copy.
 set -eu
 . test/helpers/new_program.sh
 
@@ -9,20 +9,59 @@ import you/broadcast { Ring, Subscriber }
 
 data Order { item: Text }
 
+fn join(edit orders: Ring<Order>) -> Subscriber<Order> {
+  claim orders.progress(result)?.waiting == orders.size()
+
+  orders.subscribe(:oldest)
+}
+
+fn send(edit orders: Ring<Order>, take order: Order) {
+  claim if orders.when_full == :overwrite { succeeds }
+
+  orders.publish(order)
+}
+
+fn has_news(orders: Ring<Order>, worker: Subscriber<Order>) -> Bool {
+  claim if succeeds { result == (orders.position(worker) != orders.published) }
+
+  orders.peek(worker) is not none
+}
+
+fn step(edit orders: Ring<Order>, worker: Subscriber<Order>) -> Bool {
+  claim if succeeds and not result { orders.position(worker) == orders.published }
+
+  orders.receive(worker) is not none
+}
+
+fn catch_up(edit orders: Ring<Order>, worker: Subscriber<Order>) {
+  claim if succeeds { orders.position(worker) == orders.published }
+
+  orders.drain(worker, _ => {})
+}
+
 fn leave(edit orders: Ring<Order>, worker: Subscriber<Order>) -> Int {
   claim if orders.when_full == :refuse { result == 0 }
 
   orders.unsubscribe(worker)?.missed else 0
 }
 
+fn has_workers(orders: Ring<Order>) -> Bool {
+  claim result == (orders.subscriber_count() > 0)
+
+  orders.slowest() is not none
+}
+
 fn main() {
-  var orders = Ring<Order>.new(1, :refuse)
-  worker = orders.subscribe(:next)
-  orders.publish(Order { item: "lamp" })
+  var orders = Ring<Order>.new(2, :refuse)
+  worker = join(edit orders)
+  for item in ["lamp", "rug"] { send(edit orders, Order { item }) }
+  Console.print("{step(edit orders, worker)} {has_news(orders, worker)} {has_workers(orders)}")
+  catch_up(edit orders, worker)
+  Console.print("{has_news(orders, worker)}")
   Console.print("missed {leave(edit orders, worker)}")
 }
 END
 
 stet release
 out/main > printed
-echo 'missed 0' | diff - printed
+printf 'true true true\nfalse\nmissed 0\n' | diff - printed
