@@ -206,8 +206,8 @@ pub fn Ring.unsubscribe(edit self, subscriber: Subscriber<T>) -> ignorable Progr
   claim if result is none { identical(self, old self) }
 
   progress = try @progress(subscriber)
-  index = @cursors.at(subscriber.id).next - @oldest()
-  _ = @cursors.remove(subscriber.id)
+  oldest = @oldest()
+  index = remove_cursor(edit @cursors, subscriber.id).next - oldest
 
   // A cursor that's behind the oldest event isn't in any count.
   if index == @slots.size {
@@ -352,6 +352,20 @@ fn count_arrival<T: Owned>(edit slots: Deque<Slot<T>>, edit caught_up_count: Siz
   proved require index <= slots.size
 
   if index == slots.size { caught_up_count += 1 } else { slots[index].cursor_count += 1 }
+}
+
+// These claims say what a removal does to the cursors as a whole. Working that out inside
+// `unsubscribe` takes a longer search than an importer's release allows.
+fn remove_cursor(edit cursors: IdMap<Cursor>, id: Id<Cursor>) -> Cursor {
+  proved require cursors.has(id)
+  claim result == (old cursors).get(id)
+  claim every cursor in cursors.values { (old cursors).values.has(cursor) }
+  claim every position: Int {
+    cursors_at(cursors.values, position)
+      == cursors_at(old cursors.values, position) - Int(position == result.next)
+  }
+
+  cursors.remove(id) else never
 }
 
 // The claims above are written in terms of these definitions, which are never compiled.
