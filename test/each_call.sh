@@ -5,10 +5,14 @@ set -eu
 . test/helpers/new_program.sh
 
 status=0
+must=
 
 # Releases a program that runs the statement $1, and expects it to print $2.
+# The program has the line $must at its top.
 try_call() {
   cat > src/main.stet <<END
+$must
+
 import you/broadcast { Ring }
 
 data Order { item: Text }
@@ -24,7 +28,7 @@ fn main() {
 END
 
   if ! stet release || [ "$(out/main)" != "$2" ]; then
-    echo "FAILED: $1"
+    echo "FAILED: $1 $must"
     status=1
   fi
 }
@@ -34,5 +38,8 @@ try_call 'show(orders.progress(worker)?.waiting else -1)' 1
 try_call 'show(orders.unsubscribe(worker)?.waiting else -1)' 1
 try_call 'if orders.peek(worker) is some(:event(order)) { show(order.item) }' lamp
 try_call 'if orders.receive(worker) is some(:event(order)) { show(order.item) }' lamp
+try_call 'orders.drain(worker, delivery => if delivery is :event(order) { show(order.item) })' lamp
+
+must='must terminate'
 try_call 'orders.drain(worker, delivery => if delivery is :event(order) { show(order.item) })' lamp
 exit $status
