@@ -5,7 +5,6 @@ set -eu
 . test/helpers/new_program.sh
 
 status=0
-must=
 
 # Releases a program that runs the statement $1, and expects it to print $2.
 # The program has the line $must at its top.
@@ -33,13 +32,14 @@ END
   fi
 }
 
-try_call 'show((orders.size(), orders.subscriber_count(), orders.slowest() == worker))' '(1, 1, true)'
-try_call 'show(orders.progress(worker)?.waiting else -1)' 1
-try_call 'show(orders.unsubscribe(worker)?.waiting else -1)' 1
-try_call 'if orders.peek(worker) is some(:event(order)) { show(order.item) }' lamp
-try_call 'if orders.receive(worker) is some(:event(order)) { show(order.item) }' lamp
-try_call 'orders.drain(worker, delivery => if delivery is :event(order) { show(order.item) })' lamp
+for must in '' 'must terminate' 'must only panic explicitly'; do
+  try_call 'show((orders.size(), orders.subscriber_count(), orders.slowest() == worker))' \
+    '(1, 1, true)'
+  try_call 'show(orders.progress(worker)?.waiting else -1)' 1
+  try_call 'show(orders.unsubscribe(worker)?.waiting else -1)' 1
+  try_call 'if orders.peek(worker) is some(:event(order)) { show(order.item) }' lamp
+  try_call 'if orders.receive(worker) is some(:event(order)) { show(order.item) }' lamp
+  try_call 'orders.drain(worker, next => if next is :event(order) { show(order.item) })' lamp
+done
 
-must='must terminate'
-try_call 'orders.drain(worker, delivery => if delivery is :event(order) { show(order.item) })' lamp
 exit $status
