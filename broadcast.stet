@@ -312,20 +312,23 @@ pub fn Ring.drain<T: Owned, E>(
       and after.received == before.received + min(max_events, before.waiting)
   }
 
-  var event_count: Count = 0
-  while @peek(subscriber) is some(delivery) and event_count < max_events {
-    invariant event_count <= max_events and @changed_only(subscriber, old self)
+  // Nothing can be published during this call, so a gap can only come first.
+  if @peek(subscriber) is some(:missed(gap)) and max_events > 0 {
+    visit(:missed(gap))
+    @advance(subscriber)
+  }
+
+  for event_count in 0..max_events {
+    invariant @changed_only(subscriber, old self)
     invariant @subscriber_count() == (old self).subscriber_count()
+    invariant max_events == 0 or @position(subscriber) is some(position) and position >= @oldest()
     invariant if (old self).progress(subscriber) is some(before) {
       @progress(subscriber) is some(now)
         and now.received == before.received + event_count
         and now.waiting == before.waiting - event_count
     }
 
-    decreases @published - (@position(subscriber) else 0)
-
-    visit(delivery)
-    if delivery is :event(_) { event_count += 1 }
+    visit(@peek(subscriber) else break)
     @advance(subscriber)
   }
 }
