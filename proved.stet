@@ -4,7 +4,7 @@
 // to prove the ring's guards again, and those rest on claims that an importer's release may skip.
 must only panic explicitly
 
-import ./broadcast { Count, Ring, Start, Subscriber }
+import ./broadcast { Count, Progress, Ring, Start, Subscriber }
 
 pub type Call =
   | publish(Text)
@@ -82,9 +82,14 @@ pub fn drain_all(edit ring: Ring<Text>, reader: Subscriber<Text>) -> Count {
   event_count
 }
 
-// How a drain went, by its handler's own account. `handled` counts the events that it accepted, and
-// those in the gaps that it accepted.
-pub data Attempt { handled: Count = 0, has_declined: Bool = false, has_failed: Bool = false }
+// How a drain went, by its handler's own account. `received` counts the events that it accepted,
+// and `handled` adds those in the gaps that it accepted.
+pub data Attempt {
+  received: Count = 0,
+  handled: Count = 0,
+  has_declined: Bool = false,
+  has_failed: Bool = false,
+}
 
 data Declined {}
 
@@ -96,14 +101,19 @@ pub fn drain_impatiently(
   patience: Count,
 ) -> Attempt {
   spec from = (old ring).position(reader)
+  spec before = (old ring).progress(reader)
 
   // The reader has moved past just what the handler accepted, so what it declined is next in line.
   claim if from is some(start) { ring.position(reader) == start + result.handled }
   claim result.has_failed == (result.has_declined or from is none)
 
+  // A failure doesn't disturb the reader's counts.
+  claim if before is some(was) { has_received(ring, reader, was, result.received) }
+
   var attempt = Attempt {}, left = patience
   ring.drain(reader, delivery => {
     invariant if from is some(start) { ring.position(reader) == start + attempt.handled }
+    invariant if before is some(was) { has_received(ring, reader, was, attempt.received) }
 
     if left == 0 {
       attempt.has_declined = true
@@ -111,6 +121,7 @@ pub fn drain_impatiently(
     }
 
     left -= 1
+    if delivery is :event(_) { attempt.received += 1 }
     covered = if delivery is :missed(gap) { gap } else { 1 }
     attempt.handled = attempt.handled.checked_add(covered) else panic("a ring's events fit an Int")
   }, limit) catch _ {
@@ -118,6 +129,18 @@ pub fn drain_impatiently(
   }
 
   attempt
+}
+
+// The reader has the same start, and has received `count` more events than it had.
+spec fn has_received(
+  ring: Ring<Text>,
+  reader: Subscriber<Text>,
+  was: Progress,
+  count: Int,
+) -> Bool {
+  ring.progress(reader) is some(now)
+    and now.start == was.start
+    and now.received == was.received + count
 }
 
 // Each event that was seen is in just the place that it has in the publication order. A repeat, a
