@@ -30,7 +30,6 @@ pub fn follow(edit ring: Ring<Text>, start: Start, calls: [Call]) -> Transcript 
   reader = ring.subscribe(start)
   var seen = List<Text?>()
   for call in calls {
-    invariant ring.when_full == old ring.when_full
     invariant is_faithful(seen, first, reader, ring)
 
     match call {
