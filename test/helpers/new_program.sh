@@ -8,7 +8,5 @@ cd "$program"
 
 mkdir src
 echo 'stet 2' > package.stet
-
-# It exits with 3 when it has installed a package that needs a grant.
-stet add "$package" you/broadcast || [ $? -eq 3 ]
+stet add "$package" you/broadcast
 echo '  may use tasks' >> package.stet
