@@ -5,11 +5,22 @@
   "displace anything unread". We take that to mean unread by a current subscriber. So with no
   subscribers a refusing ring accepts everything, and keeps the newest events for replay. Otherwise
   an event that's older than every subscriber would block the ring for good. A pipeline that must
-  lose nothing has to subscribe before it publishes.
+  lose nothing has to subscribe before it publishes, and replace a worker by subscribing the new one
+  before the old one leaves. Otherwise events can go unread, and nobody is told that it missed them.
+  The other way would be to refuse until somebody has read the oldest event.
 - **Is a safe identifier worth a grant?** Code with no grant gives equal rings equal identifiers, so
   one ring's identifier could take an event from another ring's subscriber, unnoticed. We chose to
   rule that out, and so an importer has to write `may use tasks`, and `subscribe` can't be called in
   a default or in pure code. The other way would be for callers to give each ring a name of its own.
+- **Should a refused event be handed back?** It's dropped, so one that can't be copied is lost.
+  Asking `can_publish` first isn't enough if another task can publish in between. The other way
+  would be a call that makes the event only once there's room, or that returns it.
+- **Should `receive` give a gap and the next event together?** A gap takes a call of its own. So a
+  reader that's a ringful behind, and calls `receive` once for each publish, gets only gaps and
+  never an event. `drain` with `max_events` avoids that.
+- **Should `NotSubscribed` say whose it is?** If a `drain`'s handler reads another ring, and fails
+  with that ring's `NotSubscribed`, it looks as if the drained subscriber had gone. A caller that
+  then subscribes again leaves the old subscriber blocking a refusing ring.
 
 ## Rules that must always hold
 1. I get events in the order they were published, and never the same one twice.
@@ -23,6 +34,7 @@
    again.
 7. The ring's memory depends only on its capacity and the number of subscribers.
 8. Nobody can read my events or end my subscription with an identifier from another ring.
+9. A program that imports the package can be released, whichever calls it makes.
 
 ## Other rules
 - A subscriber's starting point is the position of the first event that it's owed, counting accepted

@@ -44,7 +44,10 @@ demo/main.stet has a log viewer and an order pipeline.
   `max_events`, so that it gets events even when there's a new gap each time.
 - An identifier works only with the ring that made it. In another ring, or after `unsubscribe`,
   reading with it fails with `NotSubscribed`, and `progress` and `unsubscribe` return none.
+- If `drain`'s handler reads another ring, catch that ring's `NotSubscribed` inside the handler.
+  Outside it, you can't tell which ring it came from.
 - No call waits. To share a ring between tasks, put it behind a port, as tests/tasks.tests does.
+  Another task may then fill the ring after `can_publish` has said yes, so `publish` can still fail.
 
 ## Cost
 Each event has a count of the cursors that point at it, so `publish` finds out whether the slowest
@@ -69,7 +72,8 @@ has read it.
 - A `drain` that succeeds has given every waiting event, up to `max_events`. With no limit, it
   leaves the subscriber caught up.
 - A `drain` fails only if its handler does or the identifier isn't subscribed. The subscriber moves
-  past just what the handler accepted, so a delivery that it failed on stays next in line.
+  past just what the handler accepted, and its counts agree, so a delivery that the handler failed
+  on stays next in line.
 - The ring holds just the newest events that fit its capacity.
 - Subscribing, leaving and reading change no event and nobody else's place. No call changes the
   capacity or the mode.
@@ -88,10 +92,12 @@ closures in this package. They're about calls that return, and rely on the stand
   nothing (tests/memory.tests), and a built program's peak stays under 8 MB through 20 million
   rounds of Text events (test/memory.sh).
 - Tasks can share a ring, while they publish, read, join and leave.
-- The example above works in a new program, with just the one grant (test/readme.sh).
+- A new program can be released with just the one grant: the example above (test/readme.sh), one for
+  each call (test/each_call.sh), and one that rests claims of its own on the ring's
+  (test/claims.sh).
 
 Every call is also compared with a plain model on small rings, and tests/large.tests tries 70,000
 events and subscribers. Speed was measured by hand.
 
-These are checked at run time, and panic: a capacity below 1, a negative `max_events`, and a ring's
-2^63rd event.
+These are checked at run time, and panic: a capacity below 1 or too large for the machine's memory,
+a negative `max_events`, and a ring's 2^63rd event.
