@@ -5,9 +5,9 @@
   "displace anything unread". We take that to mean unread by a current subscriber. So with no
   subscribers a refusing ring accepts everything, and keeps the newest events for replay. Otherwise
   an event that's older than every subscriber would block the ring for good. A pipeline that must
-  lose nothing has to subscribe before it publishes, and replace a worker by subscribing the new one
-  before the old one leaves. Otherwise events can go unread, and nobody is told that it missed them.
-  The other way would be to refuse until somebody has read the oldest event.
+  lose nothing has to subscribe before it publishes, and keep its identifier when a worker restarts.
+  Otherwise events can go unread, and none is counted as missed. The other way would be to refuse
+  until somebody has read the oldest event.
 - **Is a safe identifier worth a grant?** Code with no grant gives equal rings equal identifiers, so
   one ring's identifier could take an event from another ring's subscriber, unnoticed. We chose to
   rule that out, and so an importer has to write `may use tasks`, and `subscribe` can't be called in

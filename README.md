@@ -72,8 +72,8 @@ has read it.
 - A `drain` that succeeds has given every waiting event, up to `max_events`. With no limit, it
   leaves the subscriber caught up.
 - A `drain` fails only if its handler does or the identifier isn't subscribed. The subscriber moves
-  past just what the handler accepted, and its counts agree, so a delivery that the handler failed
-  on stays next in line.
+  past just what the handler accepted, so a delivery that it failed on stays next in line, and the
+  subscriber's counts stay right.
 - The ring holds just the newest events that fit its capacity.
 - Subscribing, leaving and reading change no event and nobody else's place. No call changes the
   capacity or the mode.
