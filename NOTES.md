@@ -1,26 +1,11 @@
 # Notes
 
 ## Open questions
-- **Is an event "unread" if nobody is subscribed?** The spec says that a refusing ring won't
-  "displace anything unread". We take that to mean unread by a current subscriber. So with no
-  subscribers a refusing ring accepts everything, and keeps the newest events for replay. Otherwise
-  an event that's older than every subscriber would block the ring for good. A pipeline that must
-  lose nothing has to subscribe before it publishes, and keep its identifier when a worker restarts.
-  Otherwise events can go unread, and none is counted as missed. The other way would be to refuse
-  until somebody has read the oldest event.
-- **Is a safe identifier worth a grant?** Code with no grant gives equal rings equal identifiers, so
-  one ring's identifier could take an event from another ring's subscriber, unnoticed. We chose to
-  rule that out, and so an importer has to write `may use tasks`, and `subscribe` can't be called in
-  a default or in pure code. The other way would be for callers to give each ring a name of its own.
-- **Should a refused event be handed back?** It's dropped, so one that can't be copied is lost.
-  Asking `can_publish` first isn't enough if another task can publish in between. The other way
-  would be a call that makes the event only once there's room, or that returns it.
-- **Should `receive` give a gap and the next event together?** A gap takes a call of its own. So a
-  reader that's a ringful behind, and calls `receive` once for each publish, gets only gaps and
-  never an event. `drain` with `max_events` avoids that.
-- **Should `NotSubscribed` say whose it is?** If a `drain`'s handler reads another ring, and fails
-  with that ring's `NotSubscribed`, it looks as if the drained subscriber had gone. A caller that
-  then subscribes again leaves the old subscriber blocking a refusing ring.
+- **Should tasks be able to wait on a ring whose events have a `cleanup`?** Stet won't run a handler
+  inside a port, so a ring that tasks wait on lends each event through a `Frozen`. That holds events
+  that can't be copied, unless their type declares a `cleanup`, and then the program doesn't
+  compile. The other way would be to move the event out of the ring while it's lent. One slow
+  handler would then hold up every subscriber, and one that panicked would lose the event for all.
 
 ## Rules that must always hold
 1. I get events in the order they were published, and never the same one twice.
@@ -28,15 +13,31 @@
 3. What I've received, what I've missed and what's waiting for me add up to everything published
    since my starting point.
 4. In a refusing ring, I never miss anything.
-5. A publish is refused only to protect an event that a subscriber hasn't read, and then it changes
-   nothing.
+5. A publish is refused only because the ring is closed, or to protect an event that a subscriber
+   hasn't read, and then it changes nothing.
 6. What other subscribers do never moves my place, and an identifier that was given up never works
    again.
-7. The ring's memory depends only on its capacity and the number of subscribers.
+7. The ring's memory depends only on its capacity and the number of subscribers. A wait takes memory
+   only while it lasts.
 8. Nobody can read my events or end my subscription with an identifier from another ring.
 9. A program that imports the package can be released, whichever calls it makes.
+10. No task is left waiting once its call could go ahead, or the ring is closed, or its identifier
+    is given up.
+11. A wait that reports a time-out, a cancel or a closed ring has taken no delivery and added no
+    event.
+12. I'm told of the end only after every event since my starting point has been given to me or
+    reported as missed.
 
 ## Other rules
+- "Unread" means unread by a current subscriber. With no subscribers, a refusing ring accepts
+  everything and keeps the newest events for replay, and none is counted as missed.
+- An identifier is safe from other rings at the price of a permission. An importer writes `may use
+  tasks` and nothing more, and `subscribe` can't be called in a default or in pure code.
+- A publish that doesn't wait drops a refused event. A waiting one gives its event back whenever it
+  ends without publishing.
+- A gap is a delivery of its own. So a reader that's a ringful behind, and receives once for each
+  publish, gets only gaps.
+- The failure for an identifier that doesn't work doesn't name its ring.
 - A subscriber's starting point is the position of the first event that it's owed, counting accepted
   events from 0. Events from before it are never counted as missed.
 - An event counts as missed, and no longer as waiting, as soon as it's overwritten, even if the gap
@@ -49,3 +50,12 @@
   identifier that's handed out later works only in the copy that made it.
 - Memory follows the largest number of subscribers that the ring has had at once, and doesn't shrink
   when they leave.
+- Closing is for good, and closing again changes nothing. A closed ring refuses every publish as
+  closed, even when it's also full. Reading, joining, replaying and leaving go on.
+- A subscriber reaches the end once the ring is closed and it has had every delivery. The end is in
+  no count, and every waiting read reports it at once from then on.
+- Waiting publishers go in the order in which they began to wait, and one that gives up holds nobody
+  up. A publish that doesn't wait is accepted whenever there's room, even ahead of them.
+- If several tasks wait with one identifier, each delivery goes to just one of them.
+- A wait whose identifier doesn't work, or is given up meanwhile, fails as not subscribed.
+- A wait with a time limit of zero or less tries once.
