@@ -28,16 +28,18 @@ demo/main.stet has a log viewer and an order pipeline.
 | Call | What it does |
 |-|-|
 | `Ring<T>.new(capacity, when_full)` | Makes a ring that will `:overwrite` or `:refuse`. The capacity is at least 1, which `Capacity.of(n)` checks. |
-| `publish(event)` | Adds an event. A refusing ring fails with `Full` if that would displace an unread one. |
+| `publish(event)` | Adds an event. A refusing ring fails with `Full` if that would displace an unread one, and a closed ring fails with `Closed`. |
 | `can_publish()` | Says whether `publish` would succeed. Ask first if you can't keep a copy of the event, since a refused one is dropped. |
+| `close()` | Refuses every later publish, for good. Reading, joining and leaving go on. |
 | `subscribe(start)` | Returns a new `Subscriber<T>`, which starts with the `:next` event or the `:oldest` still held. |
 | `receive(subscriber)` | Returns `:event(copy)` or `:missed(count)` and moves past it, or none if the subscriber has caught up. |
 | `peek(subscriber)` | The same, but lends the event and doesn't move. |
 | `drain(subscriber, visit, max_events)` | Lends `visit` each delivery, up to an optional number of events. If `visit` fails, that delivery stays unread. |
+| `is_at_end(subscriber)` | Says whether the ring is closed and the subscriber has had every delivery. |
 | `progress(subscriber)` | Returns its `start`, and how many events it has `received`, has `missed` and has `waiting`. |
 | `unsubscribe(subscriber)` | Stops keeping events for it, and returns its final progress. |
 | `slowest()` | Returns a subscriber that's furthest behind, such as one that's blocking the ring. |
-| `capacity`, `when_full`, `published`, `size()`, `subscriber_count()` | The ring's settings and counts. |
+| `capacity`, `when_full`, `published`, `is_closed`, `size()`, `subscriber_count()` | The ring's settings and counts. |
 
 - A refusing ring protects events for its current subscribers only, so subscribe before you publish.
 - A gap is a delivery of its own. A reader that makes one call per tick should use `drain` with
@@ -65,8 +67,12 @@ has read it.
 - Its counts match what it was given, and received, missed and waiting add up to everything
   published since its start.
 - In a refusing ring, no subscriber misses anything.
-- A publish is refused exactly when the ring is a refusing one and some subscriber has a whole
-  ringful unread. A refused publish changes nothing.
+- A publish is refused as closed exactly when the ring is closed. Otherwise it's refused exactly
+  when the ring is a refusing one and some subscriber has a whole ringful unread. A refused publish
+  changes nothing.
+- Only `close` closes a ring, nothing opens it again, and closing again changes nothing.
+- `is_at_end` says yes exactly when the ring is closed and the subscriber has been given, or told
+  that it missed, every event since its start. No event comes after that.
 - `receive` and `peek` return none only when the subscriber has caught up, and report a gap only for
   events that have been overwritten.
 - A `drain` that succeeds has given every waiting event, up to `max_events`. With no limit, it

@@ -47,6 +47,13 @@ Full is Shown {
   }
 }
 
+// A publish that's refused because the ring is closed, whether or not it's also full.
+pub data Closed {}
+
+Closed is Shown {
+  fn text(self) -> Text { "the ring is closed" }
+}
+
 pub data NotSubscribed {}
 
 NotSubscribed is Shown {
@@ -74,6 +81,7 @@ pub type Ring<T: Owned> {
   pub readonly when_full: WhenFull,
   // How many events the ring has accepted, which is also the position of the next one.
   pub readonly published: Count = 0,
+  pub readonly is_closed: Bool = false,
   slots: Deque<Slot<T>> = Deque(),
   cursors: IdMap<Cursor> = IdMap.new(),
   // How many cursors point at the event that hasn't been published yet.
@@ -107,6 +115,7 @@ pub type Ring<T: Owned> {
   // These hold for any method that's added later, too.
   claim every pub method { @capacity == old @capacity and @when_full == old @when_full }
   claim every pub method except [publish] { identical(@history, old @history) }
+  claim every pub method except [close] { @is_closed == old @is_closed }
   claim every pub method except [subscribe, unsubscribe] {
     @subscriber_count() == (old self).subscriber_count()
   }
@@ -114,7 +123,7 @@ pub type Ring<T: Owned> {
 // Makes an empty ring, and allocates the room for all of its events.
 pub fn Ring.new(capacity: Capacity, when_full: WhenFull) -> Ring<T> {
   claim result.capacity == capacity and result.when_full == when_full
-  claim result.published == 0 and result.subscriber_count() == 0
+  claim result.published == 0 and result.subscriber_count() == 0 and not result.is_closed
 
   var ring = Ring<T> { capacity, when_full }
   ring.slots.reserve(capacity)
@@ -148,14 +157,16 @@ fn Ring.cursor_of(self, subscriber: Subscriber<T>) -> Cursor? {
 // Whether `publish` would accept an event now. Ask first if the event can't be copied or made
 // again, since a refused one is dropped.
 pub fn Ring.can_publish(self) -> Bool {
-  claim result == not (@when_full == :refuse and @has_unread_ringful())
+  claim result == not (@is_closed or (@when_full == :refuse and @has_unread_ringful()))
 
-  @when_full == :overwrite or @slots.size < @capacity or @slots[0].cursor_count == 0
+  not @is_closed
+    and (@when_full == :overwrite or @slots.size < @capacity or @slots[0].cursor_count == 0)
 }
 
 // Adds an event. If the ring is full, it takes the place of the oldest, or is refused.
-pub fn Ring.publish(edit self, take event: T) fails Full {
+pub fn Ring.publish(edit self, take event: T) fails Closed | Full {
   claim fails == not (old self).can_publish()
+  claim (fails Closed) == old @is_closed
   claim if fails { identical(self, old self) }
   claim if succeeds {
     identical(@history, old @history + [Entry { event: old event }])
@@ -163,6 +174,7 @@ pub fn Ring.publish(edit self, take event: T) fails Full {
 
   claim identical(@cursors, old @cursors)
 
+  if @is_closed { fail Closed {} }
   if not @can_publish() { fail Full {} }
 
   @published = @published.checked_add(1) else panic("publishing 2^63 events would take centuries")
@@ -170,6 +182,14 @@ pub fn Ring.publish(edit self, take event: T) fails Full {
   if @slots.size == @capacity { _ = @slots.pop_front() }
   @slots.push_back(Slot { event, cursor_count: @caught_up_count })
   @caught_up_count = 0
+}
+
+// Refuses every later publish. Subscribers can still read what the ring holds, join and leave.
+pub fn Ring.close(edit self) {
+  claim @is_closed and identical(@cursors, old @cursors)
+  claim if old @is_closed { identical(self, old self) }
+
+  @is_closed = true
 }
 
 // Adds a subscriber, under an identifier that no ring has handed out before.
@@ -236,6 +256,17 @@ pub fn Ring.progress(self, subscriber: Subscriber<T>) -> Progress? {
     missed: cursor.skipped + (first_waiting - cursor.next),
     waiting: @published - first_waiting,
   }
+}
+
+// Whether the ring is closed and the subscriber has had every delivery, so that no more will come.
+pub fn Ring.is_at_end(self, subscriber: Subscriber<T>) -> Bool fails NotSubscribed {
+  claim fails == (@position(subscriber) is none)
+  claim if succeeds {
+    result == (@is_closed and @position(subscriber) == @published)
+  }
+
+  cursor = @cursor_of(subscriber) else fail NotSubscribed {}
+  @is_closed and cursor.next == @published
 }
 
 // Returns a subscriber that's furthest behind, or none if there are no subscribers. After a refused
@@ -395,6 +426,7 @@ pub spec fn Ring.changed_only(self, subscriber: Subscriber<T>, before: Ring<T>) 
   identical(@history, before.history)
     and @capacity == before.capacity
     and @when_full == before.when_full
+    and @is_closed == before.is_closed
     and every other: Subscriber<T> { other == subscriber or @place(other) == before.place(other) }
 }
 

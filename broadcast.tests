@@ -265,3 +265,35 @@ test "one function can publish to rings of two event types" {
   expect place_order(edit orders, edit log, 2) fails Full {}
   expect log.published == 1
 }
+
+test "a closed ring refuses as closed, whether or not it's full" {
+  var ring = Ring<Int>.new(each(1, 2), each(WhenFull.all))
+  reader = ring.subscribe(:next)
+  ring.publish(1)
+  expect not ring.is_closed
+  for _ in 0..2 {
+    ring.close()
+    expect ring.is_closed and not ring.can_publish()
+    expect ring.publish(2) fails Closed {}
+  }
+
+  expect ring.published == 1 and ring.receive_all(reader) == [:event(1)]
+}
+
+test "the end comes only after the ring is closed and every delivery has been had" {
+  var ring = Ring<Int>.new(1, :overwrite)
+  reader = ring.subscribe(:next)
+  expect not ring.is_at_end(reader)
+  ring.publish_all([1, 2])
+  ring.close()
+  expect not ring.is_at_end(reader) and ring.receive(reader) == :missed(1)
+  expect not ring.is_at_end(reader) and ring.receive(reader) == :event(2)
+  expect ring.is_at_end(reader) and ring.receive(reader) is none
+  expect ring.unsubscribe(reader) == Progress { start: 0, received: 1, missed: 1, waiting: 0 }
+  expect ring.is_at_end(reader) fails NotSubscribed {}
+
+  live = ring.subscribe(:next)
+  replay = ring.subscribe(:oldest)
+  expect ring.is_at_end(live) and not ring.is_at_end(replay)
+  expect ring.receive_all(replay) == [:event(2)] and ring.is_at_end(replay)
+}

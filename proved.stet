@@ -12,10 +12,12 @@ pub type Call =
   | unsubscribe(Subscriber<Text>)
   | receive(Subscriber<Text>)
   | drain(Subscriber<Text>, Count)
+  | close
+  | is_at_end
 
 // What one subscriber saw for itself. `seen` has each event that it got, and a none for each that
-// it was told it had missed.
-pub data Transcript { reader: Subscriber<Text>, start: Int, seen: List<Text?> }
+// it was told it had missed. `was_told_end` says whether `is_at_end` ever said yes.
+pub data Transcript { reader: Subscriber<Text>, start: Int, seen: List<Text?>, was_told_end: Bool }
 
 // Follows a new subscriber through any calls, by it or by others, for as long as it's subscribed.
 pub fn follow(edit ring: Ring<Text>, start: Start, calls: [Call]) -> Transcript {
@@ -26,11 +28,15 @@ pub fn follow(edit ring: Ring<Text>, start: Start, calls: [Call]) -> Transcript 
   claim succeeds and counts_agree(result.seen, result.start, result.reader, ring)
   claim if old ring.when_full == :refuse { succeeds and not result.seen.has(none) }
 
+  // Whenever the subscriber was told of the end, no event was still to come.
+  claim if succeeds and result.was_told_end { result.start + result.seen.size == ring.published }
+
   first = ring.published - if start == :oldest { ring.size() } else { 0 }
   reader = ring.subscribe(start)
-  var seen = List<Text?>()
+  var seen = List<Text?>(), was_told_end = false
   for call in calls {
     invariant is_faithful(seen, first, reader, ring)
+    invariant if was_told_end { ring.is_closed and first + seen.size == ring.published }
 
     match call {
       :publish(event) => ring.publish(event) catch _ { continue }
@@ -53,10 +59,12 @@ pub fn follow(edit ring: Ring<Text>, start: Start, calls: [Call]) -> Transcript 
           :missed(gap) => seen.grow_by(gap, none)
         }
       }, limit)
+      :close => ring.close()
+      :is_at_end => if ring.is_at_end(reader) { was_told_end = true }
     }
   }
 
-  Transcript { reader, start: first, seen }
+  Transcript { reader, start: first, seen, was_told_end }
 }
 
 // A drain with no limit hands over every waiting event, after any gap, and leaves nothing behind.

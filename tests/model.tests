@@ -1,5 +1,7 @@
 // Compares the ring with a plain model of SPEC.md, through the interface that a user sees.
-import broadcast { Delivery, Full, NotSubscribed, Progress, Ring, Start, Subscriber, WhenFull }
+import broadcast {
+  Closed, Delivery, Full, NotSubscribed, Progress, Ring, Start, Subscriber, WhenFull,
+}
 
 // In the model, each reader has its own queue of the events that it's waiting for.
 data Reader {
@@ -15,11 +17,13 @@ data Model {
   capacity: Int,
   when_full: WhenFull,
   published: Int = 0,
+  is_closed: Bool = false,
   held: List<Int> = [],
   readers: List<Reader?> = [],
 }
 
 fn Model.publish(edit self) -> Bool {
+  if @is_closed { return false }
   if @held.size == @capacity {
     oldest = @held[0]
     is_unread = @readers.any(entry => entry is some(reader) and reader.waiting.has(oldest))
@@ -75,6 +79,7 @@ type Step =
   | receive(Pick)
   | drain(Pick, Limit)
   | use_stranger(Pick)
+  | close
 
 // The ring and the model, with an identifier for each of the model's readers. The `strangers` come
 // from a second ring that has the same comings and goings, so each is as like a subscriber's
@@ -103,6 +108,7 @@ fn Pair.take_step(edit self, step: Step) {
     :receive(pick) => if @picked(pick) is some(index) { @receive(index) }
     :drain(pick, limit) => if @picked(pick) is some(index) { @drain(index, limit) }
     :use_stranger(pick) => if @picked(pick) is some(index) { @use_stranger(index) }
+    :close => @close()
   }
 
   @expect_agreement()
@@ -112,7 +118,18 @@ fn Pair.publish(edit self) {
   event = @model.published
   is_accepted = @model.publish()
   expect @ring.can_publish() == is_accepted
-  if is_accepted { @ring.publish(event) } else { expect @ring.publish(event) fails Full {} }
+  if is_accepted {
+    @ring.publish(event)
+  } else if @model.is_closed {
+    expect @ring.publish(event) fails Closed {}
+  } else {
+    expect @ring.publish(event) fails Full {}
+  }
+}
+
+fn Pair.close(edit self) {
+  @ring.close()
+  @model.is_closed = true
 }
 
 fn Pair.subscribe(edit self, start: Start) {
@@ -156,6 +173,7 @@ fn Pair.use_stranger(edit self, index: Int) {
   expect @ring.peek(stranger) fails NotSubscribed {}
   expect @ring.receive(stranger) fails NotSubscribed {}
   expect @ring.drain(stranger, _ => {}) fails NotSubscribed {}
+  expect @ring.is_at_end(stranger) fails NotSubscribed {}
   expect @ring.progress(stranger) is none and @ring.unsubscribe(stranger) is none
 }
 
@@ -168,8 +186,14 @@ fn owned(delivery: Delivery<read Int>) -> Delivery<Int> {
 
 fn Pair.expect_agreement(self) {
   expect @ring.published == @model.published and @ring.size() == @model.held.size
+  expect @ring.is_closed == @model.is_closed
   for index, subscriber in @subscribers {
     expect @ring.progress(subscriber) == @model.readers[index]?.progress()
+    if @model.readers[index] is some(reader) {
+      expect @ring.is_at_end(subscriber) == (@model.is_closed and reader.lag() == 0)
+    } else {
+      expect @ring.is_at_end(subscriber) fails NotSubscribed {}
+    }
   }
 
   lags = @model.readers.filter_map(reader => reader?.lag())
@@ -185,6 +209,12 @@ fn Pair.lag_of(self, subscriber: Subscriber<Int>) -> Int {
 
 test "any calls agree with the model" (capacity: SmallCapacity, mode: WhenFull, steps: List<Step>) {
   var pair = Pair.new(capacity, mode)
+
+  // Closing is for good, so the steps run without it first, or few runs would publish much.
+  for step in steps {
+    if step is not :close { pair.take_step(step) }
+  }
+
   for step in steps { pair.take_step(step) }
 }
 
@@ -203,6 +233,7 @@ fn explore(pair: Pair, depth: Int) {
     :receive(0),
     :receive(1),
     :drain(0, 1),
+    :close,
   ]
 
   for step in steps {
