@@ -6,6 +6,8 @@
 
 pub module
 
+part shared_ring, waiting
+
 import idmap { Id, IdMap }
 import tasks
 
@@ -60,8 +62,8 @@ NotSubscribed is Shown {
   fn text(self) -> Text { "the ring has no such subscriber" }
 }
 
-// No two calls of `Notify.new` return the same value, in any ring or on any core. Nothing here
-// waits on one.
+// No two calls of `Notify.new` return the same value, in any ring or on any core. A SharedRing's
+// waiting readers are woken on it too.
 type SubscriberKey = tasks.Notify
 
 // Of the events in `start..next`, `skipped` were reported as missed, and the rest were received.
@@ -203,7 +205,7 @@ pub fn Ring.subscribe(edit self, start: Start) -> Subscriber<T> uses tasks {
   claim @changed_only(result, old self)
   claim @subscriber_count() == (old self).subscriber_count() + 1
 
-  // A user's grant of tasks is only for the key.
+  // A plain ring uses its grant of tasks only for the key.
   claim never uses tasks except [tasks.Notify.new]
 
   oldest = @oldest()

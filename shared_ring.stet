@@ -1,0 +1,79 @@
+// A ring that tasks share through a port, and can wait on. A port's operations can't wait, so each
+// of these methods makes its change and wakes whoever that concerns. The waits are in waiting.stet.
+
+part of broadcast
+
+// Make a port from this, as in `shared port Orders = SharedRing<Order>`, or a `locked port` to
+// share it between cores. It can't be copied, since the copies would wake each other's tasks.
+pub unique port type SharedRing<T: Owned> {
+  // A port can't lend what it holds, but it can share a Frozen, whether or not that can be copied.
+  ring: Ring<Frozen<T>>,
+  // Readers that have caught up wait on this for an event or the end. They wait on their
+  // identifier's key too, so that news for one subscriber doesn't wake all the others.
+  news: tasks.Notify,
+}
+
+// Makes an empty ring.
+pub fn SharedRing.new(capacity: Capacity, when_full: WhenFull) -> SharedRing<T> uses tasks {
+  SharedRing { ring: Ring.new(capacity, when_full), news: tasks.Notify.new() }
+}
+
+// Each pub method does what Ring's method or field of the same name does.
+
+pub fn SharedRing.capacity(self) -> Capacity { @ring.capacity }
+
+pub fn SharedRing.when_full(self) -> WhenFull { @ring.when_full }
+
+pub fn SharedRing.published(self) -> Count { @ring.published }
+
+pub fn SharedRing.is_closed(self) -> Bool { @ring.is_closed }
+
+pub fn SharedRing.size(self) -> Size { @ring.size() }
+
+pub fn SharedRing.subscriber_count(self) -> Size { @ring.subscriber_count() }
+
+pub fn SharedRing.can_publish(self) -> Bool { @ring.can_publish() }
+
+pub fn SharedRing.publish(edit self, take event: T) fails Closed | Full uses tasks {
+  @ring.publish(Frozen.of(event))
+  @news.wake_all()
+}
+
+pub fn SharedRing.close(edit self) uses tasks {
+  @ring.close()
+  @news.wake_all()
+}
+
+pub fn SharedRing.subscribe(edit self, start: Start) -> Subscriber<T> uses tasks {
+  @ring.subscribe(start).recast()
+}
+
+pub fn SharedRing.unsubscribe(edit self, subscriber: Subscriber<T>) -> Progress? uses tasks {
+  progress = try @ring.unsubscribe(subscriber.recast())
+  subscriber.key.wake_all()
+  progress
+}
+
+pub fn SharedRing.progress(self, subscriber: Subscriber<T>) -> Progress? {
+  @ring.progress(subscriber.recast())
+}
+
+pub fn SharedRing.is_at_end(self, subscriber: Subscriber<T>) -> Bool fails NotSubscribed {
+  @ring.is_at_end(subscriber.recast())
+}
+
+pub fn SharedRing.slowest(self) -> Subscriber<T>? { (try @ring.slowest()).recast() }
+
+// Takes the subscriber's next delivery, or none at the end.
+internal fn SharedRing.try_receive(
+  edit self,
+  subscriber: Subscriber<T>,
+) -> Try<Delivery<Frozen<T>>?> fails NotSubscribed {
+  if @is_at_end(subscriber) { return :done(none) }
+  delivery =
+    @ring.receive(subscriber.recast()) else return :blocked(:either_key(subscriber.key, @news))
+  :done(delivery)
+}
+
+// The same identifier, as the ring inside a SharedRing knows it, or the other way around.
+fn Subscriber.recast<T, U>(self) -> Subscriber<U> { Subscriber { id: @id, key: @key } }

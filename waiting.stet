@@ -1,0 +1,89 @@
+// The calls that take a port made from a SharedRing. They can't be its operations, since they wait,
+// run a handler or need events that can be copied.
+
+part of broadcast
+
+// How a waiting read ended. `timed_out` is only for the call's own limit, so it's safe to try again
+// after one. A task that's past its deadline gets `canceled`.
+pub type ReadOutcome<R> = ok(R) | end | timed_out | canceled
+
+// The answer to one try at a call that may have to wait.
+internal type Try<R> = done(R) | blocked(Cue)
+
+// What a blocked call waits for before it tries again.
+internal type Cue = either_key(tasks.Notify, tasks.Notify)
+
+// Returns the subscriber's next delivery and moves past it, or returns none if there's none for
+// now.
+pub fn receive<T: Owned + Copy>(ring: port SharedRing<T>, subscriber: Subscriber<T>) -> Delivery<T>?
+    fails NotSubscribed {
+  :done(delivery) = ring.try_receive(subscriber) else return none
+  thaw(try delivery)
+}
+
+// Waits for the subscriber's next delivery, and moves past it.
+pub fn wait_to_receive<T: Owned + Copy>(
+  ring: port SharedRing<T>,
+  subscriber: Subscriber<T>,
+  timeout: Duration = forever,
+) -> ReadOutcome<Delivery<T>> fails NotSubscribed uses tasks {
+  match wait_to_read(ring, subscriber, timeout, () => ring.try_receive(subscriber)) {
+    :ok(delivery) => :ok(thaw(delivery))
+    :end => :end
+    :timed_out => :timed_out
+    :canceled => :canceled
+  }
+}
+
+fn thaw<T: Owned + Copy>(take delivery: Delivery<Frozen<T>>) -> Delivery<T> {
+  match take delivery {
+    :event(event) => :event(event.into_owned())
+    :missed(gap) => :missed(gap)
+  }
+}
+
+// Waits for `try_read` to get something, or to report the end with a none.
+fn wait_to_read<T: Owned, R: Owned>(
+  ring: port SharedRing<T>,
+  subscriber: Subscriber<T>,
+  timeout: Duration,
+  try_read: nonblocking fn() -> Try<R?> fails NotSubscribed,
+) -> ReadOutcome<R> fails NotSubscribed {
+  // Without this, a reader that always finds an event would never let a cancel arrive.
+  _ = tasks.may_wait()
+
+  match take keep_trying(timeout, try_read) {
+    some(some(got)) => :ok(got)
+    some(none) => :end
+    none if ring.is_at_end(subscriber) => :end
+    none => if tasks.is_canceled() { :canceled } else { :timed_out }
+  }
+}
+
+// Tries until a try is done, or returns none once the time is up or the task is canceled. A
+// canceled task doesn't try at all.
+fn keep_trying<R: Owned, E>(timeout: Duration, try_once: nonblocking fn() -> Try<R> fails E) -> R?
+    fails E {
+  if tasks.is_canceled() { return none }
+  if take try_once() is :done(result) { return result }
+  if timeout <= 0s { return none }
+
+  tasks.limit_waits(timeout, () => {
+    while not tasks.is_canceled() {
+      // A wake could be missed if anything else waited between the try and its cue.
+      match take try_once() {
+        :done(result) => return result
+        :blocked(cue) => cue.wait()
+      }
+    }
+
+    none
+  })
+}
+
+// This may return early, so the caller has to try again whatever ended it.
+fn Cue.wait(self) {
+  _ = match self {
+    :either_key(key, other) => tasks.cancel_on_wake(other, () => key.wait())
+  }
+}
