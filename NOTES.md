@@ -59,3 +59,8 @@
 - If several tasks wait with one identifier, each delivery goes to just one of them.
 - A wait whose identifier doesn't work, or is given up meanwhile, fails as not subscribed.
 - A wait with a time limit of zero or less tries once.
+- A task that's already canceled takes no delivery and adds no event by a waiting call, even if it
+  wouldn't have to wait. It's still told of the end, a closed ring or an identifier that doesn't
+  work.
+- A time-out is only for the call's own limit. The task's deadline is reported as a cancel.
+- A waiting publisher that's stopped by a panic or a limit holds nobody up, and its event is lost.

@@ -10,6 +10,7 @@ part shared_ring, waiting
 
 import idmap { Id, IdMap }
 import tasks
+import ./line { Line, Place }
 
 pub type Capacity = Size where it >= 1
 

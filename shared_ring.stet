@@ -11,6 +11,7 @@ pub unique port type SharedRing<T: Owned> {
   // Readers that have caught up wait on this for an event or the end. They wait on their
   // identifier's key too, so that news for one subscriber doesn't wake all the others.
   news: tasks.Notify,
+  line: Line = Line.new(),
 }
 
 // Makes an empty ring.
@@ -42,6 +43,7 @@ pub fn SharedRing.publish(edit self, take event: T) fails Closed | Full uses tas
 pub fn SharedRing.close(edit self) uses tasks {
   @ring.close()
   @news.wake_all()
+  @line.dismiss()
 }
 
 pub fn SharedRing.subscribe(edit self, start: Start) -> Subscriber<T> uses tasks {
@@ -51,6 +53,7 @@ pub fn SharedRing.subscribe(edit self, start: Start) -> Subscriber<T> uses tasks
 pub fn SharedRing.unsubscribe(edit self, subscriber: Subscriber<T>) -> Progress? uses tasks {
   progress = try @ring.unsubscribe(subscriber.recast())
   subscriber.key.wake_all()
+  @offer_room()
   progress
 }
 
@@ -68,11 +71,52 @@ pub fn SharedRing.slowest(self) -> Subscriber<T>? { (try @ring.slowest()).recast
 internal fn SharedRing.try_receive(
   edit self,
   subscriber: Subscriber<T>,
-) -> Try<Delivery<Frozen<T>>?> fails NotSubscribed {
+) -> Try<Delivery<Frozen<T>>?> fails NotSubscribed uses tasks {
   if @is_at_end(subscriber) { return :done(none) }
   delivery =
     @ring.receive(subscriber.recast()) else return :blocked(:either_key(subscriber.key, @news))
+  @offer_room()
   :done(delivery)
+}
+
+// A waiting publisher's place in line, and the key that it's woken on.
+internal data Ticket { place: Place, key: tasks.Notify }
+
+// The answer to one try at a waiting publish. A caller that's blocked is in line until a later try
+// ends otherwise, or it calls `leave_line`.
+internal type Offer<T> = published | closed(T) | blocked(T, Ticket, Cue)
+
+// Publishes if there's room and nobody is ahead in line. The first try has no ticket.
+internal fn SharedRing.try_publish(edit self, take event: T, ticket: Ticket?) -> Offer<T>
+    uses tasks {
+  if @ring.is_closed { return :closed(event) }
+
+  if not @line.is_empty() or not @ring.can_publish() {
+    own = ticket else @join_line()
+    if @line.unit_ahead(own.place) is some(unit) {
+      return :blocked(event, own, :key_or_end(own.key, unit))
+    }
+
+    if not @ring.can_publish() { return :blocked(event, own, :key(own.key)) }
+    @leave_line(own)
+  }
+
+  @publish(event) catch _ { panic("the ring had room") }
+  :published
+}
+
+fn SharedRing.join_line(edit self) -> Ticket {
+  key = tasks.Notify.new()
+  Ticket { place: @line.join(key), key }
+}
+
+internal fn SharedRing.leave_line(edit self, ticket: Ticket) uses tasks {
+  @line.leave(ticket.place)
+}
+
+// Every call that moves or removes a cursor ends with this.
+fn SharedRing.offer_room(edit self) {
+  if not @line.is_empty() and @ring.can_publish() { @line.wake_first() }
 }
 
 // The same identifier, as the ring inside a SharedRing knows it, or the other way around.

@@ -7,11 +7,57 @@ part of broadcast
 // after one. A task that's past its deadline gets `canceled`.
 pub type ReadOutcome<R> = ok(R) | end | timed_out | canceled
 
+// How a waiting publish ended. Unless the event was published, this gives it back.
+pub type PublishOutcome<T> = published | closed(T) | timed_out(T) | canceled(T)
+
 // The answer to one try at a call that may have to wait.
 internal type Try<R> = done(R) | blocked(Cue)
 
 // What a blocked call waits for before it tries again.
-internal type Cue = either_key(tasks.Notify, tasks.Notify)
+internal type Cue =
+  | key(tasks.Notify)
+  | either_key(tasks.Notify, tasks.Notify)
+  | key_or_end(tasks.Notify, tasks.UnitId)
+
+// Waits for room, behind any publishers that are already waiting, and then adds the event.
+pub fn wait_to_publish<T: Owned>(
+  ring: port SharedRing<T>,
+  take event: T,
+  timeout: Duration = forever,
+) -> PublishOutcome<T> uses tasks {
+  var unpublished: T? = some(event)
+  var ticket: Ticket? = none
+  answer = keep_trying(timeout, () => {
+    offered = unpublished.take() else panic("a blocked try gives its event back")
+    match take ring.try_publish(offered, ticket) {
+      :published => :done(())
+      :closed(refused) => {
+        unpublished = some(refused)
+        :done(())
+      }
+      :blocked(refused, own, cue) => {
+        unpublished = some(refused)
+        ticket = own
+        :blocked(cue)
+      }
+    }
+  })
+
+  if answer is none and ticket is some(own) { ring.leave_line(own) }
+
+  // Without this, a publisher that always finds room would never let others run. It can't come
+  // first, or a later publisher could get in line while this one was paused.
+  _ = tasks.may_wait()
+
+  refused = take unpublished else return :published
+  if ring.is_closed() {
+    :closed(refused)
+  } else if tasks.is_canceled() {
+    :canceled(refused)
+  } else {
+    :timed_out(refused)
+  }
+}
 
 // Returns the subscriber's next delivery and moves past it, or returns none if there's none for
 // now.
@@ -84,6 +130,9 @@ fn keep_trying<R: Owned, E>(timeout: Duration, try_once: nonblocking fn() -> Try
 // This may return early, so the caller has to try again whatever ended it.
 fn Cue.wait(self) {
   _ = match self {
+    :key(key) => key.wait()
     :either_key(key, other) => tasks.cancel_on_wake(other, () => key.wait())
+    :key_or_end(key, unit) =>
+      tasks.cancel_on_end(unit, () => if unit.has_ended() { :woke } else { key.wait() })
   }
 }

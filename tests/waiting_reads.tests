@@ -1,22 +1,12 @@
-// Time is simulated, so these tests can say exactly when each wait ends.
+// Tests of waiting for one delivery. The numbered cases are from the ticket that asked for waits.
 import broadcast { Closed, NotSubscribed, Progress, SharedRing, receive, wait_to_receive }
-import sim
 import tasks
+import ./helpers { after, cancel_after, new_ring }
 
 shared port Events = SharedRing<Text>
 
-fn new_ring(capacity: Size) -> SharedRing<Text> {
-  sim.set_max_delay(0ms)
-  SharedRing.new(capacity, :overwrite)
-}
-
-fn after<E>(pause: Duration, act: fn() fails E) fails E {
-  _ = tasks.sleep(pause)
-  act()
-}
-
 test "case 2: waiting reads give what a closed ring holds, and then the end" {
-  with Events = new_ring(2) {
+  with Events = new_ring<Text>(2, :overwrite) {
     a = Events.subscribe(:next)
     for event in ["a", "b", "c", "d", "e"] { Events.publish(event) }
     Events.close()
@@ -35,14 +25,13 @@ test "case 2: waiting reads give what a closed ring holds, and then the end" {
 }
 
 test "case 6: a waiting read ends at its limit, at a cancel, or when its identifier is given up" {
-  with Events = new_ring(1) {
+  with Events = new_ring<Text>(1, :overwrite) {
     reader = Events.subscribe(:next)
     start = Clock.monotonic()
     expect wait_to_receive(Events, reader, 50ms) == :timed_out
     expect Clock.monotonic() - start == 50ms
 
-    expect tasks.cancel_when(() => wait_to_receive(Events, reader), () => after(5ms, () => {}))
-      == :canceled
+    expect cancel_after(5ms, () => wait_to_receive(Events, reader)) == :canceled
 
     Events.publish("x")
     expect wait_to_receive(Events, reader) == :ok(:event("x"))
@@ -60,7 +49,7 @@ test "case 6: a waiting read ends at its limit, at a cancel, or when its identif
 }
 
 test "case 7: of two tasks that wait with one identifier, just one gets the event" {
-  with Events = new_ring(1) {
+  with Events = new_ring<Text>(1, :overwrite) {
     reader = Events.subscribe(:next)
     start = Clock.monotonic()
     (ends, _) = tasks.all(
@@ -78,7 +67,7 @@ test "case 7: of two tasks that wait with one identifier, just one gets the even
 
 test "a read with a limit of zero or less tries once" {
   limit = each(0s, -1s)
-  with Events = new_ring(1) {
+  with Events = new_ring<Text>(1, :overwrite) {
     reader = Events.subscribe(:next)
     start = Clock.monotonic()
     expect wait_to_receive(Events, reader, limit) == :timed_out
@@ -91,7 +80,7 @@ test "a read with a limit of zero or less tries once" {
 }
 
 test "a read's limit isn't renewed when another task takes the event that woke it" {
-  with Events = new_ring(1) {
+  with Events = new_ring<Text>(1, :overwrite) {
     reader = Events.subscribe(:next)
     start = Clock.monotonic()
     _ = tasks.all(
@@ -107,7 +96,7 @@ test "a read's limit isn't renewed when another task takes the event that woke i
 }
 
 test "a task that's past its deadline takes no delivery, but is told of the end" {
-  with Events = new_ring(1) {
+  with Events = new_ring<Text>(1, :overwrite) {
     reader = Events.subscribe(:next)
     tasks.limit_waits(5ms, () => {
       expect wait_to_receive(Events, reader, 1h) == :canceled
@@ -121,9 +110,9 @@ test "a task that's past its deadline takes no delivery, but is told of the end"
 }
 
 test "another ring's identifier can't wait, or take an event" {
-  var other = new_ring(1)
+  var other = new_ring<Text>(1, :overwrite)
   stranger = other.subscribe(:next)
-  with Events = new_ring(1) {
+  with Events = new_ring<Text>(1, :overwrite) {
     own = Events.subscribe(:next)
     Events.publish("a")
     expect wait_to_receive(Events, stranger) fails NotSubscribed {}
