@@ -324,7 +324,7 @@ pub fn Ring.receive<T: Owned + Copy>(edit self, subscriber: Subscriber<T>) -> De
     :missed(gap) => :missed(gap)
   }
 
-  @advance(subscriber)
+  if delivery is :missed(gap) { @pass_gap(subscriber, gap) } else { @pass_event(subscriber) }
   delivery
 }
 
@@ -349,7 +349,7 @@ pub fn Ring.drain<T: Owned, E>(
   // Nothing can be published during this call, so a gap can only come first.
   if @peek(subscriber) is some(:missed(gap)) and max_events > 0 {
     visit(:missed(gap))
-    @advance(subscriber)
+    @pass_gap(subscriber, gap)
   }
 
   for event_count in 0..max_events {
@@ -363,25 +363,33 @@ pub fn Ring.drain<T: Owned, E>(
     }
 
     visit(@peek(subscriber) else break)
-    @advance(subscriber)
+    @pass_event(subscriber)
   }
 }
 
-// Moves a subscriber past the delivery that `peek` returned.
-fn Ring.advance(edit self, subscriber: Subscriber<T>) {
+// Moves a subscriber past a gap that was reported. In a SharedRing, more events may have been
+// overwritten since, and those are left for the next gap.
+fn Ring.pass_gap(edit self, subscriber: Subscriber<T>, gap: Count) {
+  proved require gap > 0 and @position(subscriber) is some(position) and position + gap <= @oldest()
+
+  oldest = @oldest()
+  edit cursor = @cursors.at(subscriber.id)
+  cursor.skipped += gap
+  cursor.next += gap
+  if cursor.next == oldest { count_arrival(edit @slots, edit @caught_up_count, 0) }
+}
+
+// Moves a subscriber past an event that it was given. In a SharedRing, that may have been
+// overwritten since, and it still counts as received.
+fn Ring.pass_event(edit self, subscriber: Subscriber<T>) {
   proved require @position(subscriber) is some(position) and position < @published
 
   oldest = @oldest()
   edit cursor = @cursors.at(subscriber.id)
-  if cursor.next < oldest {
-    cursor.skipped += oldest - cursor.next
-    cursor.next = oldest
-  } else {
-    @slots[cursor.next - oldest].cursor_count -= 1
-    cursor.next += 1
-  }
-
-  count_arrival(edit @slots, edit @caught_up_count, cursor.next - oldest)
+  index = cursor.next - oldest
+  cursor.next += 1
+  if index >= 0 { @slots[index].cursor_count -= 1 }
+  if index + 1 >= 0 { count_arrival(edit @slots, edit @caught_up_count, index + 1) }
 }
 
 // Counts a cursor that arrives at an index into the slots, or just past their end.

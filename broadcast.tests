@@ -297,3 +297,20 @@ test "the end comes only after the ring is closed and every delivery has been ha
   expect ring.is_at_end(live) and not ring.is_at_end(replay)
   expect ring.receive_all(replay) == [:event(2)] and ring.is_at_end(replay)
 }
+
+test "a delivery can be passed after the ring has overwritten more" {
+  later = each(0..4)
+  var ring = Ring<Int>.new(2, :overwrite)
+  reader = ring.subscribe(:next)
+  ring.publish_all([0, 1, 2])
+
+  // The reader was given a gap of 1 and event 1 at this point.
+  for event in 3..3 + later { ring.publish(event) }
+  ring.pass_gap(reader, 1)
+  ring.pass_event(reader)
+  lost = max(later - 1, 0)
+  expect ring.progress(reader)
+    == Progress { start: 0, received: 1, missed: 1 + lost, waiting: 1 + later - lost }
+  if lost > 0 { expect ring.receive(reader) == :missed(lost) }
+  expect ring.receive(reader) == :event(2 + lost)
+}
