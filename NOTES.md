@@ -58,6 +58,16 @@
   up. A publish that doesn't wait is accepted whenever there's room, even ahead of them.
 - If several tasks wait with one identifier, each delivery goes to just one of them.
 - A wait whose identifier doesn't work, or is given up meanwhile, fails as not subscribed.
+- While one task's handler runs, no other task reads with that identifier, since the delivery stays
+  next in line if the handler fails. A read that doesn't wait finds nothing, and a waiting one waits
+  for the handler, even if the ring is closed. Rule 10 yields to rules 1 and 12 for that long.
+- An event that a handler has been lent counts as waiting until the handler returns, and then as
+  received, even if it was overwritten meanwhile. If the handler fails, or is stopped by a panic or
+  a limit, the event is unread.
+- If an identifier is given up while its handler runs, the final counts have that event as waiting,
+  and the call fails as not subscribed once the handler returns.
+- A shared ring's drain gives at most as many events as were waiting when it began, and may report
+  a new gap before any of them. A time limit or a cancel ends only the wait before it.
 - A wait with a time limit of zero or less tries once.
 - A task that's already canceled takes no delivery and adds no event by a waiting call, even if it
   wouldn't have to wait. It's still told of the end, a closed ring or an identifier that doesn't

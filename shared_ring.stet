@@ -12,7 +12,14 @@ pub unique port type SharedRing<T: Owned> {
   // identifier's key too, so that news for one subscriber doesn't wake all the others.
   news: tasks.Notify,
   line: Line = Line.new(),
+  // The subscribers whose handlers are running. Nobody else reads with one of those identifiers,
+  // since the delivery has to stay next in line if its handler fails.
+  borrowers: Map<Id<Cursor>, Borrower> = Map(),
 }
+
+// `position` is that of the event that was lent. A handler that's stopped by a panic or a limit
+// never returns its loan, so a loan also ends with its unit of work.
+type Borrower { unit: tasks.UnitId, position: Count }
 
 // Makes an empty ring.
 pub fn SharedRing.new(capacity: Capacity, when_full: WhenFull) -> SharedRing<T> uses tasks {
@@ -51,14 +58,26 @@ pub fn SharedRing.subscribe(edit self, start: Start) -> Subscriber<T> uses tasks
 }
 
 pub fn SharedRing.unsubscribe(edit self, subscriber: Subscriber<T>) -> Progress? uses tasks {
-  progress = try @ring.unsubscribe(subscriber.recast())
+  progress = try @progress(subscriber)
+  @ring.unsubscribe(subscriber.recast())
+  @borrowers.swap_remove(subscriber.id)
   subscriber.key.wake_all()
   @offer_room()
   progress
 }
 
-pub fn SharedRing.progress(self, subscriber: Subscriber<T>) -> Progress? {
-  @ring.progress(subscriber.recast())
+pub fn SharedRing.progress(self, subscriber: Subscriber<T>) -> Progress? uses tasks {
+  var progress = try @ring.progress(subscriber.recast())
+
+  // An event that's been lent isn't missed by being overwritten, unless its handler then fails.
+  if @borrowers.get(subscriber.id) is some(borrower)
+      and borrower.position < @ring.oldest()
+      and not borrower.unit.has_ended() {
+    progress.missed -= 1
+    progress.waiting += 1
+  }
+
+  progress
 }
 
 pub fn SharedRing.is_at_end(self, subscriber: Subscriber<T>) -> Bool fails NotSubscribed {
@@ -73,10 +92,70 @@ internal fn SharedRing.try_receive(
   subscriber: Subscriber<T>,
 ) -> Try<Delivery<Frozen<T>>?> fails NotSubscribed uses tasks {
   if @is_at_end(subscriber) { return :done(none) }
-  delivery =
-    @ring.receive(subscriber.recast()) else return :blocked(:either_key(subscriber.key, @news))
+  if @cue_to_read(subscriber) is some(cue) { return :blocked(cue) }
+  delivery = @ring.receive(subscriber.recast()) else panic("the subscriber had a delivery")
   @offer_room()
   :done(delivery)
+}
+
+// An event, with the gap before it, which may be 0. They're lent together so that a reader that's
+// always behind still gets events. `waiting` counts this event and those after it.
+internal data Loan<T: Owned> { gap: Count, event: Frozen<T>, waiting: Count }
+
+// Lends the subscriber's next event, or returns none at the end. The caller has to end the loan.
+internal fn SharedRing.try_borrow(edit self, subscriber: Subscriber<T>) -> Try<Loan<T>?>
+    fails NotSubscribed uses tasks {
+  if @is_at_end(subscriber) { return :done(none) }
+  if @cue_to_read(subscriber) is some(cue) { return :blocked(cue) }
+
+  next = @ring.cursors.at(subscriber.id).next
+  oldest = @ring.oldest()
+  position = max(next, oldest)
+  @borrowers[subscriber.id] = Borrower { unit: tasks.current_unit(), position }
+  :done(Loan {
+    gap: position - next,
+    event: @ring.slots[position - oldest].event,
+    waiting: @ring.published - position,
+  })
+}
+
+// Moves a subscriber past the gap in its loan.
+internal fn SharedRing.accept_gap(edit self, subscriber: Subscriber<T>) fails NotSubscribed {
+  cursor = @ring.cursor_of(subscriber.recast()) else fail NotSubscribed {}
+  borrower = @borrowers.get(subscriber.id) else panic("only a borrower accepts a gap")
+  if cursor.next < borrower.position {
+    @ring.pass_gap(subscriber.recast(), borrower.position - cursor.next)
+  }
+}
+
+// Moves a subscriber past the event in its loan, which ends the loan.
+internal fn SharedRing.accept_event(edit self, subscriber: Subscriber<T>) fails NotSubscribed
+    uses tasks {
+  if @ring.cursor_of(subscriber.recast()) is none { fail NotSubscribed {} }
+  if not @borrowers.has(subscriber.id) { panic("only a borrower accepts an event") }
+  @end_loan(subscriber)
+  @ring.pass_event(subscriber.recast())
+  @offer_room()
+}
+
+// Lets other tasks read with this identifier again.
+internal fn SharedRing.end_loan(edit self, subscriber: Subscriber<T>) uses tasks {
+  @borrowers.swap_remove(subscriber.id)
+  subscriber.key.wake_all()
+}
+
+// Returns what a current subscriber has to wait for, or none if it can read now.
+fn SharedRing.cue_to_read(edit self, subscriber: Subscriber<T>) -> Cue? {
+  if @borrowers.get(subscriber.id) is some(borrower) {
+    if not borrower.unit.has_ended() { return :key_or_end(subscriber.key, borrower.unit) }
+    @borrowers.swap_remove(subscriber.id)
+  }
+
+  if @ring.cursors.at(subscriber.id).next == @ring.published {
+    :either_key(subscriber.key, @news)
+  } else {
+    none
+  }
 }
 
 // A waiting publisher's place in line, and the key that it's woken on.
@@ -114,7 +193,7 @@ internal fn SharedRing.leave_line(edit self, ticket: Ticket) uses tasks {
   @line.leave(ticket.place)
 }
 
-// Every call that moves or removes a cursor ends with this.
+// Every call that takes a cursor off an event ends with this.
 fn SharedRing.offer_room(edit self) {
   if not @line.is_empty() and @ring.can_publish() { @line.wake_first() }
 }

@@ -88,6 +88,82 @@ fn thaw<T: Owned + Copy>(take delivery: Delivery<Frozen<T>>) -> Delivery<T> {
   }
 }
 
+// Lends `visit` the deliveries that the subscriber has now, as `Ring.drain` does. The ring isn't
+// locked while `visit` runs, so that may wait and use the ring.
+pub fn drain<T: Owned, E>(
+  ring: port SharedRing<T>,
+  subscriber: Subscriber<T>,
+  visit: fn(Delivery<read T>) fails E,
+  max_events: Count = Int.max_value(),
+) fails NotSubscribed | E {
+  if take ring.try_borrow(subscriber) is :done(some(loan)) {
+    _ = drain_from(ring, subscriber, loan, visit, max_events)
+  }
+}
+
+// Waits until the subscriber has a delivery, and then does what `drain` does. Returns how many
+// events `visit` was given. The time limit is only for the wait.
+pub fn wait_to_drain<T: Owned, E>(
+  ring: port SharedRing<T>,
+  subscriber: Subscriber<T>,
+  visit: fn(Delivery<read T>) fails E,
+  max_events: Count = Int.max_value(),
+  timeout: Duration = forever,
+) -> ReadOutcome<Count> fails NotSubscribed | E uses tasks {
+  match take wait_to_read(ring, subscriber, timeout, () => ring.try_borrow(subscriber)) {
+    :ok(loan) => :ok(drain_from(ring, subscriber, loan, visit, max_events))
+    :end => :end
+    :timed_out => :timed_out
+    :canceled => :canceled
+  }
+}
+
+// Lends `visit` the first loan and those after it, and returns how many there were. It stops at the
+// number of events that were waiting at first, so that a busy publisher can't keep it going.
+fn drain_from<T: Owned, E>(
+  ring: port SharedRing<T>,
+  subscriber: Subscriber<T>,
+  take first: Loan<T>,
+  visit: fn(Delivery<read T>) fails E,
+  max_events: Count,
+) -> Count fails NotSubscribed | E {
+  goal = min(max_events, first.waiting)
+  if goal == 0 {
+    ring.end_loan(subscriber)
+    return 0
+  }
+
+  lend(ring, subscriber, first, visit)
+  for event_count in 1..goal {
+    :done(some(loan)) = ring.try_borrow(subscriber) else return event_count
+    lend(ring, subscriber, loan, visit)
+  }
+
+  goal
+}
+
+// Gives `visit` a loan's deliveries, moves past each that it accepts, and ends the loan.
+fn lend<T: Owned, E>(
+  ring: port SharedRing<T>,
+  subscriber: Subscriber<T>,
+  take loan: Loan<T>,
+  visit: fn(Delivery<read T>) fails E,
+) fails NotSubscribed | E {
+  {
+    if loan.gap > 0 {
+      visit(:missed(loan.gap))
+      ring.accept_gap(subscriber)
+    }
+
+    visit(:event(loan.event.value))
+  } catch failure {
+    ring.end_loan(subscriber)
+    fail failure
+  }
+
+  ring.accept_event(subscriber)
+}
+
 // Waits for `try_read` to get something, or to report the end with a none.
 fn wait_to_read<T: Owned, R: Owned>(
   ring: port SharedRing<T>,
