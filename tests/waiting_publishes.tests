@@ -182,3 +182,22 @@ test "a publisher that's stopped just as its turn comes passes the turn on" {
     expect c == :published and read(reader, 1) == ["c"]
   }
 }
+
+unique type Farewell {} cleanup wait_to_publish(Events, "bye")
+
+test "a stopped unit's cleanup can wait for room" {
+  sim.allow_panics(1)
+  with Events = new_ring<Text>(1, :refuse) {
+    reader = fill()
+    (_, _, got) = tasks.all(
+      () => stop_after(10ms, () => {
+        _farewell = Farewell {}
+        _ = wait_to_publish(Events, "lost")
+      }),
+      () => after(15ms, () => wait_to_publish(Events, "b")),
+      () => after(20ms, () => read(reader, 3)),
+    )
+
+    expect got == ["a", "bye", "b"]
+  }
+}
