@@ -1,0 +1,6 @@
+#!/bin/sh
+# Simulated cores share one real one, so this runs waits on real cores. A lost wake would hang it.
+set -eu
+
+stet build bench/waiting.stet -o tmp/waiting
+timeout 120 tmp/waiting
