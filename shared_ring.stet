@@ -16,6 +16,12 @@ pub unique port type SharedRing<T: Owned> {
   // since the delivery has to stay next in line if its handler fails.
   borrowers: Map<Id<Cursor>, Borrower> = Map(),
 }
+  // A lent event is its subscriber's next, apart from a gap of events that were overwritten.
+  claim every id, borrower in @borrowers {
+    @ring.cursors.get(id) is some(cursor)
+      and cursor.next <= borrower.position < @ring.published
+      and (cursor.next == borrower.position or borrower.position <= @ring.oldest())
+  }
 
 // `position` is that of the event that was lent. A handler that's stopped by a panic or a limit
 // never returns its loan, so a loan also ends with its unit of work.
@@ -43,6 +49,9 @@ pub fn SharedRing.subscriber_count(self) -> Size { @ring.subscriber_count() }
 pub fn SharedRing.can_publish(self) -> Bool { @ring.can_publish() }
 
 pub fn SharedRing.publish(edit self, take event: T) fails Closed | Full uses tasks {
+  claim fails == not (old self).can_publish() and (fails Closed) == (old self).is_closed()
+  claim if fails { identical(self, old self) }
+
   @ring.publish(Frozen.of(event))
   @news.wake_all()
 }
@@ -91,6 +100,13 @@ internal fn SharedRing.try_receive(
   edit self,
   subscriber: Subscriber<T>,
 ) -> Try<Delivery<Frozen<T>>?> fails NotSubscribed uses tasks {
+  claim fails == ((old self).position(subscriber) is none)
+  claim if succeeds {
+    (result is :done(none)) == (old self).has_had_all(subscriber)
+  }
+
+  claim if fails or result is not :done(some(_)) { identical(@ring, old @ring) }
+
   if @is_at_end(subscriber) { return :done(none) }
   if @cue_to_read(subscriber) is some(cue) { return :blocked(cue) }
   delivery = @ring.receive(subscriber.recast()) else panic("the subscriber had a delivery")
@@ -105,6 +121,17 @@ internal data Loan<T: Owned> { gap: Count, event: Frozen<T>, waiting: Count }
 // Lends the subscriber's next event, or returns none at the end. The caller has to end the loan.
 internal fn SharedRing.try_borrow(edit self, subscriber: Subscriber<T>) -> Try<Loan<T>?>
     fails NotSubscribed uses tasks {
+  claim fails == ((old self).position(subscriber) is none)
+  claim if succeeds {
+    (result is :done(none)) == (old self).has_had_all(subscriber)
+  }
+
+  claim identical(@ring, old @ring)
+  claim if succeeds and result is :done(some(loan)) and @position(subscriber) is some(from) {
+    identical(loan.event, @ring.history[from + loan.gap].event)
+      and loan.gap == max(@ring.published - @ring.capacity - from, 0)
+  }
+
   if @is_at_end(subscriber) { return :done(none) }
   if @cue_to_read(subscriber) is some(cue) { return :blocked(cue) }
 
@@ -144,8 +171,10 @@ internal fn SharedRing.end_loan(edit self, subscriber: Subscriber<T>) uses tasks
   subscriber.key.wake_all()
 }
 
-// Returns what a current subscriber has to wait for, or none if it can read now.
+// Returns what a subscriber has to wait for, or none if it can read now.
 fn SharedRing.cue_to_read(edit self, subscriber: Subscriber<T>) -> Cue? {
+  proved require @position(subscriber) is not none
+
   if @borrowers.get(subscriber.id) is some(borrower) {
     if not borrower.unit.has_ended() { return :key_or_end(subscriber.key, borrower.unit) }
     @borrowers.swap_remove(subscriber.id)
@@ -168,6 +197,14 @@ internal type Offer<T> = published | closed(T) | blocked(T, Ticket, Cue)
 // Publishes if there's room and nobody is ahead in line. The first try has no ticket.
 internal fn SharedRing.try_publish(edit self, take event: T, ticket: Ticket?) -> Offer<T>
     uses tasks {
+  claim (result is :closed(_)) == old @ring.is_closed
+  claim match result {
+    :published => @ring.published == old @ring.published + 1
+      and identical(@ring.history[old @ring.published].event.value, old event)
+    :closed(back) | :blocked(back, _, _) =>
+      identical(@ring, old @ring) and identical(back, old event)
+  }
+
   if @ring.is_closed { return :closed(event) }
 
   if not @line.is_empty() or not @ring.can_publish() {
@@ -200,3 +237,12 @@ fn SharedRing.offer_room(edit self) {
 
 // The same identifier, as the ring inside a SharedRing knows it, or the other way around.
 fn Subscriber.recast<T, U>(self) -> Subscriber<U> { Subscriber { id: @id, key: @key } }
+
+spec fn SharedRing.position(self, subscriber: Subscriber<T>) -> Int? {
+  @ring.position(subscriber.recast())
+}
+
+// Whether the ring is closed, and the subscriber is past every event that was published.
+spec fn SharedRing.has_had_all(self, subscriber: Subscriber<T>) -> Bool {
+  @ring.is_closed and @position(subscriber) == @ring.published
+}
