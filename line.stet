@@ -3,6 +3,8 @@
 // A panic or a limit can stop a waiter's unit of work, and then it never leaves. So each waiter
 // watches the unit of the one just ahead of it, and is woken to look again when that one leaves.
 // std's semaphore would do that too, but it lets waiters overtake one that's near its deadline.
+//
+// Each loop here is a `for`, so that a program with `must terminate` can be released.
 
 import sorted { SortedMap }
 import tasks
@@ -30,11 +32,13 @@ pub fn Line.join(edit self, key: tasks.Notify) -> Place {
 // Returns the unit of the waiter just ahead, or none if this one is first. It passes over those
 // that were stopped, and removes them.
 pub fn Line.unit_ahead(edit self, place: Place) -> tasks.UnitId? {
-  loop {
+  for _ in 0..@waiters.size {
     ahead = try @waiters.iter().less_than(place).descending().first()
     if not ahead.value.unit.has_ended() { return ahead.value.unit }
     @remove(ahead.key)
   }
+
+  none
 }
 
 pub fn Line.leave(edit self, place: Place) {
@@ -44,7 +48,8 @@ pub fn Line.leave(edit self, place: Place) {
 
 // Wakes the first waiter that hasn't been stopped.
 pub fn Line.wake_first(edit self) {
-  while @waiters.first() is some(first) {
+  for _ in 0..@waiters.size {
+    first = @waiters.first() else return
     if not first.value.unit.has_ended() { return first.value.key.wake_all() }
     @remove(first.key)
   }

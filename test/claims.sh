@@ -5,7 +5,7 @@ set -eu
 . test/helpers/new_program.sh
 
 cat > src/main.stet <<'END'
-import you/broadcast { Ring, Subscriber }
+import you/broadcast { Ring, SharedRing, Subscriber }
 
 data Order { item: Text }
 
@@ -16,7 +16,7 @@ fn join(edit orders: Ring<Order>) -> Subscriber<Order> {
 }
 
 fn send(edit orders: Ring<Order>, take order: Order) {
-  claim if orders.when_full == :overwrite { succeeds }
+  claim if orders.when_full == :overwrite and not orders.is_closed { succeeds }
 
   orders.publish(order)
 }
@@ -51,17 +51,33 @@ fn has_workers(orders: Ring<Order>) -> Bool {
   orders.slowest() is not none
 }
 
+fn finish(edit orders: Ring<Order>, worker: Subscriber<Order>) -> Bool {
+  claim if succeeds { result == (orders.position(worker) == orders.published) }
+
+  orders.close()
+  orders.is_at_end(worker)
+}
+
+fn send_shared(edit orders: SharedRing<Order>, take order: Order) {
+  claim if (old orders).is_closed() { fails }
+
+  orders.publish(order)
+}
+
 fn main() {
+  var shared = SharedRing<Order>.new(1, :refuse)
+  send_shared(edit shared, Order { item: "kettle" })
+
   var orders = Ring<Order>.new(2, :refuse)
   worker = join(edit orders)
   for item in ["lamp", "rug"] { send(edit orders, Order { item }) }
   Console.print("{step(edit orders, worker)} {has_news(orders, worker)} {has_workers(orders)}")
   catch_up(edit orders, worker)
-  Console.print("{has_news(orders, worker)}")
+  Console.print("{has_news(orders, worker)} {finish(edit orders, worker)}")
   Console.print("missed {leave(edit orders, worker)}")
 }
 END
 
 stet release
 out/main > printed
-printf 'true true true\nfalse\nmissed 0\n' | diff - printed
+printf 'true true true\nfalse true\nmissed 0\n' | diff - printed

@@ -39,6 +39,7 @@ for must in '' 'must terminate' 'must only panic explicitly'; do
   try_call 'show(orders.unsubscribe(worker)?.waiting else -1)' 1
   try_call 'if orders.peek(worker) is some(:event(order)) { show(order.item) }' lamp
   try_call 'if orders.receive(worker) is some(:event(order)) { show(order.item) }' lamp
+  try_call 'orders.close(); show((orders.is_closed, orders.is_at_end(worker)))' '(true, false)'
   try_call 'orders.drain(worker, next => if next is :event(order) { show(order.item) })' lamp
 done
 
