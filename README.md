@@ -1,10 +1,11 @@
 # broadcast
 A bounded ring of events that any number of subscribers read at their own pace. When it's full, it
 either overwrites its oldest event and tells slow subscribers exactly how many they missed, or
-refuses to displace anything that a subscriber hasn't read.
+refuses to displace anything that a subscriber hasn't read. Tasks can wait on one for events or for
+room, until it's closed.
 
 Add it with `stet add PATH/TO/THIS/FOLDER you/broadcast`, and write `may use tasks` below its entry
-in your package.stet. It needs that only for `tasks.Notify.new`, which makes each identifier unique.
+in your package.stet. It needs that to make each identifier unique, and to wait and wake.
 
 ```stet
 import you/broadcast { Ring }
@@ -48,8 +49,93 @@ demo/main.stet has a log viewer and an order pipeline.
   reading with it fails with `NotSubscribed`, and `progress` and `unsubscribe` return none.
 - If `drain`'s handler reads another ring, catch that ring's `NotSubscribed` inside the handler.
   Outside it, you can't tell which ring it came from.
-- No call waits. To share a ring between tasks, put it behind a port, as tests/tasks.tests does.
-  Another task may then fill the ring after `can_publish` has said yes, so `publish` can still fail.
+- No call of a `Ring` waits. You can put one behind a port, as tests/tasks.tests does, but tasks
+  that wait need a `SharedRing`.
+
+## Waiting
+Make a `shared port` from a `SharedRing`, or a `locked port` to share it between cores. This is a
+whole pipeline, for orders that can't be copied.
+
+```stet
+import you/broadcast { SharedRing, Subscriber, wait_to_drain, wait_to_publish }
+import tasks
+
+unique type Order { item: Text }
+
+data Interrupted {}
+
+shared port Orders = SharedRing<Order>
+
+fn place_orders() {
+  for item in ["kettle", "lamp", "rug"] {
+    match wait_to_publish(Orders, Order { item }) {
+      :published => {}
+      :closed(order) | :timed_out(order) | :canceled(order) => {
+        Log.line("couldn't place the order for {order.item}")
+        fail Interrupted {}
+      }
+    }
+  }
+
+  Orders.close()
+}
+
+fn handle_orders(worker: Subscriber<Order>) -> List<Text> {
+  var items = List<Text>()
+  loop {
+    outcome = wait_to_drain(Orders, worker, delivery => match delivery {
+      :event(order) => items.push(order.item)
+      :missed(_) => panic("a refusing ring has no gaps")
+    })
+
+    match outcome {
+      :ok(_) => {}
+      :end => break
+      :timed_out | :canceled => fail Interrupted {}
+    }
+  }
+
+  _ = Orders.unsubscribe(worker)
+  items
+}
+
+fn main() {
+  with Orders = SharedRing<Order>.new(2, :refuse) {
+    // The workers subscribe before any task starts, so that every order is kept for them.
+    billing = Orders.subscribe(:next)
+    shipping = Orders.subscribe(:next)
+
+    // If one of these fails, the others are canceled.
+    (_, billed, shipped) =
+      tasks.all(place_orders, () => handle_orders(billing), () => handle_orders(shipping))
+
+    // Prints "billed kettle, lamp, rug" and "shipped kettle, lamp, rug".
+    Console.print("billed {billed.join(", ")}")
+    Console.print("shipped {shipped.join(", ")}")
+  }
+}
+```
+
+The port has `publish`, `can_publish`, `close`, `subscribe`, `unsubscribe`, `is_at_end`, `progress`
+and `slowest`, and a call for each setting and count, such as `Orders.published()`. It has no
+`peek`. These functions take the port as their first argument:
+
+| Call | What it does |
+|-|-|
+| `wait_to_publish(port, event, timeout)` | Waits for room, behind any publishers that are already waiting. Returns `:published`, or gives the event back in `:closed`, `:timed_out` or `:canceled`. |
+| `wait_to_receive(port, subscriber, timeout)` | Waits for one delivery, and copies its event. Returns `:ok(delivery)`, `:end`, `:timed_out` or `:canceled`. |
+| `wait_to_drain(port, subscriber, visit, max_events, timeout)` | Waits for a delivery, and then drains. Returns `:ok(event_count)`, `:end`, `:timed_out` or `:canceled`. |
+| `receive(port, subscriber)`, `drain(port, subscriber, visit, max_events)` | Read as a `Ring` does, without waiting. |
+
+- `timeout` is optional, and with zero or less the call tries once. A task that's canceled or past
+  its deadline gets `:canceled`.
+- A read fails with `NotSubscribed` if its identifier doesn't work, or is given up during the call.
+- Another task may fill the ring after `can_publish` has said yes, and `publish` drops a refused
+  event. To keep it, use `wait_to_publish`, with a limit of zero if you don't want to wait.
+- A handler may wait and use the ring, and holds up no other subscriber's reads. But nobody else
+  reads with its identifier until it returns, so it mustn't wait to read with that itself. Workers
+  that share an identifier run side by side only if they use `wait_to_receive`.
+- An event's type can't have a `cleanup`, since a `SharedRing` keeps each event in a `Frozen`.
 
 ## Cost
 Each event has a count of the cursors that point at it, so `publish` finds out whether the slowest

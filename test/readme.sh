@@ -1,9 +1,19 @@
 #!/bin/sh
-# Releases README.md's example as a new program, and runs it.
+# Releases each of README.md's examples as a new program, and runs it.
 set -eu
 . test/helpers/new_program.sh
 
-sed -n '/^```stet$/,/^```$/p' "$package/README.md" | sed '/^```/d' > src/main.stet
-stet release
-out/main > printed
-printf 'missed 1\ntwo\nthree\n' | diff - printed
+# Expects example number $1 to print $2.
+try_example() {
+  awk -v wanted="$1" '
+    /^```$/ { is_inside = 0 }
+    is_inside { print }
+    /^```stet$/ { is_inside = ++number == wanted }
+  ' "$package/README.md" > src/main.stet
+  stet release
+  out/main > printed
+  printf "$2" | diff - printed
+}
+
+try_example 1 'missed 1\ntwo\nthree\n'
+try_example 2 'billed kettle, lamp, rug\nshipped kettle, lamp, rug\n'
