@@ -182,15 +182,13 @@ fn wait_to_read<T: Owned, R: Owned>(
   }
 }
 
-// Tries until a try is done, or returns none once the time is up or the task is canceled. A
-// canceled task doesn't try at all.
+// Tries until a try is done, or returns none once the time is up or the task is canceled.
 fn keep_trying<R: Owned, E>(timeout: Duration, try_once: nonblocking fn() -> Try<R> fails E) -> R?
     fails E {
-  if tasks.is_canceled() { return none }
-  if take try_once() is :done(result) { return result }
+  if take try_now(try_once) is some(result) { return result }
   if timeout <= 0s { return none }
 
-  tasks.limit_waits(timeout, () => {
+  answer: R? = tasks.limit_waits(timeout, () => {
     while not tasks.is_canceled() {
       // A wake could be missed if anything else waited between the try and its cue.
       match take try_once() {
@@ -201,6 +199,14 @@ fn keep_trying<R: Owned, E>(timeout: Duration, try_once: nonblocking fn() -> Try
 
     none
   })
+
+  // A wake may have come in time, and the core been too busy to run this task.
+  if answer is none { try_now(try_once) } else { answer }
+}
+
+// Tries once, unless the task is canceled.
+fn try_now<R: Owned, E>(try_once: nonblocking fn() -> Try<R> fails E) -> R? fails E {
+  if not tasks.is_canceled() and take try_once() is :done(result) { result } else { none }
 }
 
 // This may return early, so the caller has to try again whatever ended it.

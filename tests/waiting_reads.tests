@@ -1,5 +1,6 @@
 // Tests of waiting for one delivery. The numbered cases are from the ticket that asked for waits.
 import broadcast { Closed, NotSubscribed, Progress, SharedRing, receive, wait_to_receive }
+import sim
 import tasks
 import ./helpers { after, cancel_after, new_ring }
 
@@ -118,5 +119,20 @@ test "another ring's identifier can't wait, or take an event" {
     expect wait_to_receive(Events, stranger) fails NotSubscribed {}
     expect receive(Events, stranger) fails NotSubscribed {}
     expect Events.unsubscribe(stranger) is none and Events.progress(own)?.waiting == 1
+  }
+}
+
+test "an event that came in time is read, even if the core was busy until after the limit" {
+  with Events = new_ring<Text>(1, :overwrite) {
+    reader = Events.subscribe(:next)
+    (outcome, _) = tasks.all(
+      () => wait_to_receive(Events, reader, 50ms),
+      () => after(10ms, () => {
+        Events.publish("a")
+        sim.block_core(100ms)
+      }),
+    )
+
+    expect outcome == :ok(:event("a"))
   }
 }
