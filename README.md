@@ -147,7 +147,13 @@ The room for events is allocated when the ring is made, and each subscriber adds
 which a later subscriber reuses. An event is kept for replay until it's displaced, even if everyone
 has read it.
 
+A `SharedRing` also allocates a block for each event, and publishing and receiving one without
+waiting takes about 55 ns behind a locked port. 100,000 orders pass through a ring of 64 by waiting
+in about 12 ms on one core, and 75 ms between two (bench/waiting.stet). New room wakes only the
+first publisher in line, and a new event wakes every task that's waiting for one.
+
 ## What's proved
+Of a `Ring`:
 - However the calls are mixed, a subscriber gets events in publication order with no repeats, and
   each gap is reported with its exact size before the next event (proved.stet).
 - Its counts match what it was given, and received, missed and waiting add up to everything
@@ -174,6 +180,16 @@ has read it.
 - Subscribing makes just one identifier work, which is the one that it returns, and leaving stops
   it. Reading or leaving with an identifier that doesn't work is refused, and changes nothing.
 
+A `SharedRing` keeps its events in a `Ring`, and a wait is a series of tries. Of a single try:
+- A read finds the end exactly when the ring is closed and the subscriber is past every event. One
+  that's blocked, fails or finds the end moves no subscriber.
+- The event that's picked for a handler is the subscriber's next one that's still held, with the
+  exact gap before it.
+- A publish either adds just its event, or changes no event and gives its own back. It's refused as
+  closed exactly when the ring is closed.
+
+Whether a try is blocked, and how the waits put their tries together, are only tested.
+
 The proofs are checked for rings of Text (and of Int, for single calls), and `drain`'s for the
 closures in this package. They're about calls that return, and rely on the standard library's claims.
 
@@ -182,14 +198,20 @@ closures in this package. They're about calls that return, and rely on the stand
   working in another ring, or again after it was given up.
 - Memory depends only on the capacity and the number of subscribers. A busy ring of Ints allocates
   nothing (tests/memory.tests), and a built program's peak stays under 8 MB through 20 million
-  rounds of Text events (test/memory.sh).
+  rounds of Text events and 1.5 million waiting calls (test/memory.sh).
 - Tasks can share a ring, while they publish, read, join and leave.
-- A new program can be released with just the one grant: the example above (test/readme.sh), one for
-  each call (test/each_call.sh), and one that rests claims of its own on the ring's
-  (test/claims.sh).
+- Every wait is woken when it can go ahead, the ring is closed or its identifier is given up. One
+  that times out, is canceled or finds the ring closed has taken and added nothing. Publishers go in
+  order, each delivery goes to one task, and the end comes last. The tests in tests/waiting_*.tests
+  try many orders of tasks and cores, handlers that fail, and tasks that a panic stops.
+  test/waiting.sh runs pipelines on real cores, and 10,000 readers and 20,000 publishers on one.
+- A new program can be released with just the one grant: the examples above (test/readme.sh), one
+  for each call (test/each_call.sh and test/each_shared_call.sh), and one that rests claims of its
+  own on the ring's (test/claims.sh).
 
-Every call is also compared with a plain model on small rings, and tests/large.tests tries 70,000
-events and subscribers. Speed was measured by hand.
+Every call of a `Ring` is also compared with a plain model on small rings, and every call of a
+`SharedRing` with a `Ring`. tests/large.tests tries 70,000 events and subscribers. Speed, and that
+an idle wait uses no processor time, were measured by hand.
 
 These are checked at run time, and panic: a capacity below 1 or too large for the machine's memory,
 a negative `max_events`, and a ring's 2^63rd event.
