@@ -97,7 +97,25 @@ fn time_long_line(count: Size) {
   }
 }
 
+// These loops never have to wait, and would run forever if they didn't let the other task cancel
+// them. A test can't show that, since simulated time stands still while a task computes.
+fn cancel_busy_loops() {
+  with Orders = SharedRing<Int>.new(1, :overwrite) {
+    reader = Orders.subscribe(:oldest)
+    tasks.cancel_when(
+      () => while wait_to_publish(Orders, 0) is :published {},
+      () => _ = tasks.sleep(1ms),
+    )
+
+    tasks.cancel_when(
+      () => while wait_to_receive(Orders, reader) is :ok(_) { Orders.publish(0) },
+      () => _ = tasks.sleep(1ms),
+    )
+  }
+}
+
 fn main() {
+  cancel_busy_loops()
   time_without_waits(1_000_000)
   for on_cores in [false, true] {
     time_pipeline(64, 1, 100_000, on_cores)
