@@ -6,6 +6,9 @@
   that can't be copied, unless their type declares a `cleanup`, and then the program doesn't
   compile. The other way would be to move the event out of the ring while it's lent. One slow
   handler would then hold up every subscriber, and one that panicked would lose the event for all.
+- **May a task wait on a closed ring while another's handler has its identifier?** Rule 10 says no.
+  But if that handler fails, its delivery is next in line, so giving the waiter a later event would
+  break rule 1, and telling it of the end would break rule 12. So it waits for the handler.
 
 ## Rules that must always hold
 1. I get events in the order they were published, and never the same one twice.
@@ -60,7 +63,7 @@
 - A wait whose identifier doesn't work, or is given up meanwhile, fails as not subscribed.
 - While one task's handler runs, no other task reads with that identifier, since the delivery stays
   next in line if the handler fails. A read that doesn't wait finds nothing, and a waiting one waits
-  for the handler, even if the ring is closed. Rule 10 yields to rules 1 and 12 for that long.
+  for the handler, even if the ring is closed.
 - An event that a handler has been lent counts as waiting until the handler returns, and then as
   received, even if it was overwritten meanwhile. If the handler fails, or is stopped by a panic or
   a limit, the event is unread.
