@@ -1,14 +1,11 @@
 # Notes
 
 ## Open questions
-- **Should tasks be able to wait on a ring whose events have a `cleanup`?** Stet won't run a handler
-  inside a port, so a ring that tasks wait on lends each event through a `Frozen`. That holds events
-  that can't be copied, unless their type declares a `cleanup`, and then the program doesn't
-  compile. The other way would be to move the event out of the ring while it's lent. One slow
-  handler would then hold up every subscriber, and one that panicked would lose the event for all.
-- **May a task wait on a closed ring while another's handler has its identifier?** Rule 10 says no.
-  But if that handler fails, its delivery is next in line, so giving the waiter a later event would
-  break rule 1, and telling it of the end would break rule 12. So it waits for the handler.
+- **Should leaving wait for a running handler?** It doesn't, as with `unsubscribe`. The lent event
+  isn't received yet, so the position is that event's, and the handler's call fails as not
+  subscribed. A subscriber that resumes is lent it again, as after any failed call, even if the
+  handler had finished its work. A later position would skip the event if the handler failed. Only
+  waiting, or refusing to leave, would avoid both, and a handler that left would wait for itself.
 
 ## Rules that must always hold
 1. I get events in the order they were published, and never the same one twice.
@@ -25,11 +22,15 @@
 8. Nobody can read my events or end my subscription with an identifier from another ring.
 9. A program that imports the package can be released, whichever calls it makes.
 10. No task is left waiting once its call could go ahead, or the ring is closed, or its identifier
-    is given up.
+    is given up. But a waiting read waits for a running handler that has its identifier, even on a
+    closed ring.
 11. A wait that reports a time-out, a cancel or a closed ring has taken no delivery and added no
     event.
 12. I'm told of the end only after every event since my starting point has been given to me or
     reported as missed.
+13. If I leave and resume from the position that I was given, I receive no event twice, and none is
+    skipped without my being told.
+14. A refused join changes nothing.
 
 ## Other rules
 - "Unread" means unread by a current subscriber. With no subscribers, a refusing ring accepts
@@ -43,12 +44,20 @@
 - The failure for an identifier that doesn't work doesn't name its ring.
 - A subscriber's starting point is the position of the first event that it's owed, counting accepted
   events from 0. Events from before it are never counted as missed.
+- A subscriber's position is that of the first event that it has neither received nor been told it
+  missed. So it stays before a gap until the gap is reported, though the counts already have it.
+- Joining at a position makes a new subscriber that starts there, and has received nothing. In an
+  overwriting ring, the events from there that are no longer held count as missed, and are its first
+  delivery.
+- A join is refused if its position is negative or beyond the number published. A refusing ring also
+  refuses one whose event it no longer holds, since that subscriber would miss it (rule 4).
+- Nothing is kept for a subscriber that has left, and a position doesn't say which ring it's from.
 - An event counts as missed, and no longer as waiting, as soon as it's overwritten, even if the gap
   hasn't been reported yet.
 - If more events are overwritten after a gap is reported, they're reported as another gap, so two
   reports can come in a row. No report is of 0 events.
-- A latecomer that replays a full refusing ring blocks publishing until it has read the oldest
-  event.
+- A latecomer that joins a full refusing ring at its oldest event blocks publishing until it has
+  read that event, even for a publisher that was already waiting.
 - A copy of a ring keeps the subscribers that it had, and each has its own place in both. An
   identifier that's handed out later works only in the copy that made it.
 - Memory follows the largest number of subscribers that the ring has had at once, and doesn't shrink
@@ -57,6 +66,7 @@
   closed, even when it's also full. Reading, joining, replaying and leaving go on.
 - A subscriber reaches the end once the ring is closed and it has had every delivery. The end is in
   no count, and every waiting read reports it at once from then on.
+- A shared ring needn't take events that have a `cleanup`, and a program that tries doesn't compile.
 - Waiting publishers go in the order in which they began to wait, and one that gives up holds nobody
   up. A publish that doesn't wait is accepted whenever there's room, even ahead of them.
 - If several tasks wait with one identifier, each delivery goes to just one of them.
@@ -68,7 +78,7 @@
   received, even if it was overwritten meanwhile. If the handler fails, or is stopped by a panic or
   a limit, the event is unread.
 - If an identifier is given up while its handler runs, the final counts have that event as waiting,
-  and the call fails as not subscribed once the handler returns.
+  the position isn't past it, and the call fails as not subscribed once the handler returns.
 - A shared ring's drain gives at most as many events as were waiting when it began, and may report
   a new gap before any of them. A time limit or a cancel ends only the wait before it.
 - A wait with a time limit of zero or less tries once.
