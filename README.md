@@ -39,14 +39,17 @@ demo/main.stet has a log viewer and an order pipeline.
 | `is_at_end(subscriber)` | Says whether the ring is closed and the subscriber has had every delivery. |
 | `progress(subscriber)` | Returns its `start`, and how many events it has `received`, has `missed` and has `waiting`. |
 | `unsubscribe(subscriber)` | Stops keeping events for it, and returns its final progress. |
+| `position_of(subscriber)` | Returns the position of the first event that it has neither received nor been told it missed, counting accepted events from 0. |
+| `leave(subscriber)` | Unsubscribes, and returns its final `position` and `progress`. |
 | `slowest()` | Returns a subscriber that's furthest behind, such as one that's blocking the ring. |
 | `capacity`, `when_full`, `published`, `is_closed`, `size()`, `subscriber_count()` | The ring's settings and counts. |
 
 - A refusing ring protects events for its current subscribers only, so subscribe before you publish.
 - A gap is a delivery of its own. A reader that makes one call per tick should use `drain` with
   `max_events`, so that it gets events even when there's a new gap each time.
-- An identifier works only with the ring that made it. In another ring, or after `unsubscribe`,
-  reading with it fails with `NotSubscribed`, and `progress` and `unsubscribe` return none.
+- An identifier works only with the ring that made it. In another ring, or once it has left, reading
+  with it fails with `NotSubscribed`, and `progress`, `position_of`, `unsubscribe` and `leave`
+  return none.
 - If `drain`'s handler reads another ring, catch that ring's `NotSubscribed` inside the handler.
   Outside it, you can't tell which ring it came from.
 - No call of a `Ring` waits. You can put one behind a port, as tests/tasks.tests does, but tasks
@@ -116,9 +119,9 @@ fn main() {
 }
 ```
 
-The port has `publish`, `can_publish`, `close`, `subscribe`, `unsubscribe`, `is_at_end`, `progress`
-and `slowest`, and a call for each setting and count, such as `Orders.published()`. It has no
-`peek`. These functions take the port as their first argument:
+The port has `publish`, `can_publish`, `close`, `subscribe`, `unsubscribe`, `leave`, `is_at_end`,
+`progress`, `position_of` and `slowest`, and a call for each setting and count, such as
+`Orders.published()`. It has no `peek`. These functions take the port as their first argument:
 
 | Call | What it does |
 |-|-|

@@ -34,6 +34,10 @@ pub type Delivery<T> = event(T) | missed(Count)
 // even if the gap hasn't been reported yet.
 pub data Progress { start: Count, received: Count, missed: Count, waiting: Count }
 
+// Where a subscriber stopped. Its counts don't give its position, since they include a gap that it
+// hasn't been told of.
+pub data Departure { position: Count, progress: Progress }
+
 // Identifies a subscriber of one ring. Every ring hands out the same ids, so the cursor that an id
 // finds has to have the same key too.
 pub type Subscriber<T> { id: Id<Cursor>, key: SubscriberKey }
@@ -119,7 +123,7 @@ pub type Ring<T: Owned> {
   claim every pub method { @capacity == old @capacity and @when_full == old @when_full }
   claim every pub method except [publish] { identical(@history, old @history) }
   claim every pub method except [close] { @is_closed == old @is_closed }
-  claim every pub method except [subscribe, unsubscribe] {
+  claim every pub method except [subscribe, unsubscribe, leave] {
     @subscriber_count() == (old self).subscriber_count()
   }
 
@@ -240,6 +244,26 @@ pub fn Ring.unsubscribe(edit self, subscriber: Subscriber<T>) -> ignorable Progr
   }
 
   progress
+}
+
+// Unsubscribes, and also returns the position to resume from.
+pub fn Ring.leave(edit self, subscriber: Subscriber<T>) -> Departure? {
+  claim result?.position == (old self).position(subscriber)
+  claim result?.progress == (old self).progress(subscriber) and @progress(subscriber) is none
+  claim @changed_only(subscriber, old self)
+  claim @subscriber_count() == (old self).subscriber_count() - Int(result is not none)
+  claim if result is none { identical(self, old self) }
+
+  position = try @position_of(subscriber)
+  Departure { position, progress: try @unsubscribe(subscriber) }
+}
+
+// Returns the position of the first event that a subscriber has neither received nor been told it
+// missed, or none if it isn't subscribed.
+pub fn Ring.position_of(self, subscriber: Subscriber<T>) -> Count? {
+  claim result == @position(subscriber)
+
+  @cursor_of(subscriber)?.next
 }
 
 // Returns a subscriber's counts, or none if it isn't subscribed.

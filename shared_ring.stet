@@ -75,6 +75,20 @@ pub fn SharedRing.unsubscribe(edit self, subscriber: Subscriber<T>) -> Progress?
   progress
 }
 
+// It's one operation, so no other task can read between finding the position and leaving.
+pub fn SharedRing.leave(edit self, subscriber: Subscriber<T>) -> Departure? uses tasks {
+  claim result?.position == (old self).position(subscriber) and @position(subscriber) is none
+
+  position = try @position_of(subscriber)
+  Departure { position, progress: try @unsubscribe(subscriber) }
+}
+
+pub fn SharedRing.position_of(self, subscriber: Subscriber<T>) -> Count? {
+  claim result == @position(subscriber)
+
+  @ring.position_of(subscriber.recast())
+}
+
 pub fn SharedRing.progress(self, subscriber: Subscriber<T>) -> Progress? uses tasks {
   var progress = try @ring.progress(subscriber.recast())
 

@@ -1,6 +1,6 @@
 // Compares the ring with a plain model of SPEC.md, through the interface that a user sees.
 import broadcast {
-  Closed, Delivery, Full, NotSubscribed, Progress, Ring, Start, Subscriber, WhenFull,
+  Closed, Delivery, Departure, Full, NotSubscribed, Progress, Ring, Start, Subscriber, WhenFull,
 }
 
 // In the model, each reader has its own queue of the events that it's waiting for.
@@ -64,6 +64,12 @@ fn Reader.progress(self) -> Progress {
   Progress { start: @start, received: @received, missed: @missed, waiting: @waiting.size }
 }
 
+fn Reader.position(self) -> Int { @start + @received + @missed - @unreported }
+
+fn Reader.departure(self) -> Departure {
+  Departure { position: @position(), progress: @progress() }
+}
+
 fn Reader.lag(self) -> Int { @unreported + @waiting.size }
 
 // A Pick chooses one of the identifiers handed out so far, whether or not it's still in use.
@@ -76,6 +82,7 @@ type Step =
   | publish(Burst)
   | subscribe(Start)
   | unsubscribe(Pick)
+  | leave(Pick)
   | receive(Pick)
   | drain(Pick, Limit)
   | use_stranger(Pick)
@@ -105,6 +112,7 @@ fn Pair.take_step(edit self, step: Step) {
     :publish(burst) => for _ in 0..burst { @publish() }
     :subscribe(start) => @subscribe(start)
     :unsubscribe(pick) => if @picked(pick) is some(index) { @unsubscribe(index) }
+    :leave(pick) => if @picked(pick) is some(index) { @leave(index) }
     :receive(pick) => if @picked(pick) is some(index) { @receive(index) }
     :drain(pick, limit) => if @picked(pick) is some(index) { @drain(index, limit) }
     :use_stranger(pick) => if @picked(pick) is some(index) { @use_stranger(index) }
@@ -146,6 +154,12 @@ fn Pair.unsubscribe(edit self, index: Int) {
   @other_ring.unsubscribe(@strangers[index])
 }
 
+fn Pair.leave(edit self, index: Int) {
+  reader = @model.readers[index].take()
+  expect @ring.leave(@subscribers[index]) == reader?.departure()
+  @other_ring.unsubscribe(@strangers[index])
+}
+
 fn Pair.receive(edit self, index: Int) {
   if edit @model.readers[index] is some(reader) {
     expected = reader.receive()
@@ -175,6 +189,7 @@ fn Pair.use_stranger(edit self, index: Int) {
   expect @ring.drain(stranger, _ => {}) fails NotSubscribed {}
   expect @ring.is_at_end(stranger) fails NotSubscribed {}
   expect @ring.progress(stranger) is none and @ring.unsubscribe(stranger) is none
+  expect @ring.position_of(stranger) is none and @ring.leave(stranger) is none
 }
 
 fn owned(delivery: Delivery<read Int>) -> Delivery<Int> {
@@ -189,6 +204,7 @@ fn Pair.expect_agreement(self) {
   expect @ring.is_closed == @model.is_closed
   for index, subscriber in @subscribers {
     expect @ring.progress(subscriber) == @model.readers[index]?.progress()
+    expect @ring.position_of(subscriber) == @model.readers[index]?.position()
     if @model.readers[index] is some(reader) {
       expect @ring.is_at_end(subscriber) == (@model.is_closed and reader.lag() == 0)
     } else {

@@ -11,7 +11,7 @@ type Limit = Int where 0 <= it <= 3
 type SmallCapacity = Int where 1 <= it <= 3
 
 // A Bool says whether to make the waiting form of the call.
-type Reading = receive(Bool) | drain(Bool, Limit) | unsubscribe
+type Reading = receive(Bool) | drain(Bool, Limit) | unsubscribe | leave
 type Step = publish(Bool, Limit) | subscribe(Start) | read(u8, Reading) | close
 
 // One subscriber, as each of the rings knows it.
@@ -53,6 +53,7 @@ fn read_shared(reader: Subscriber<Int>, reading: Reading, edit log: List<Text>) 
       if outcome is not :ok(_) { log.push("{outcome}") }
     }
     :unsubscribe => if Events.unsubscribe(reader) is some(counts) { log.push("{counts}") }
+    :leave => if Events.leave(reader) is some(departure) { log.push("{departure}") }
   }
 }
 
@@ -70,6 +71,7 @@ fn read_plain(
     :receive(_) => if ring.receive(reader) is some(delivery) { log.push("{delivery}") }
     :drain(_, limit) => ring.drain(reader, delivery => log.push("{delivery}"), limit)
     :unsubscribe => if ring.unsubscribe(reader) is some(counts) { log.push("{counts}") }
+    :leave => if ring.leave(reader) is some(departure) { log.push("{departure}") }
   }
 }
 
@@ -100,6 +102,7 @@ fn take_step(edit ring: Ring<Int>, edit readers: List<Twins>, step: Step) {
   expect Events.subscriber_count() == ring.subscriber_count()
   for twins in readers {
     expect Events.progress(twins.shared) == ring.progress(twins.plain)
+    expect Events.position_of(twins.shared) == ring.position_of(twins.plain)
     expect (Events.slowest() == twins.shared) == (ring.slowest() == twins.plain)
     if ring.progress(twins.plain) is not none {
       expect Events.is_at_end(twins.shared) == ring.is_at_end(twins.plain)
