@@ -33,6 +33,7 @@ demo/main.stet has a log viewer and an order pipeline.
 | `can_publish()` | Says whether `publish` would succeed. Ask first if you can't keep a copy of the event, since a refused one is dropped. |
 | `close()` | Refuses every later publish, for good. Reading, joining and leaving go on. |
 | `subscribe(start)` | Returns a new `Subscriber<T>`, which starts with the `:next` event or the `:oldest` still held. |
+| `subscribe_at(position)` | Returns a new subscriber that starts at a position. Fails with `NoSuchPosition` if that's negative or beyond `published`. A refusing ring fails with `NoLongerHeld` if the event there has been displaced. |
 | `receive(subscriber)` | Returns `:event(copy)` or `:missed(count)` and moves past it, or none if the subscriber has caught up. |
 | `peek(subscriber)` | The same, but lends the event and doesn't move. |
 | `drain(subscriber, visit, max_events)` | Lends `visit` each delivery, up to an optional number of events. If `visit` fails, that delivery stays unread. |

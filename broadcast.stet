@@ -61,6 +61,22 @@ Closed is Shown {
   fn text(self) -> Text { "the ring is closed" }
 }
 
+// A join that's refused because its position is negative, or beyond the number published.
+pub data NoSuchPosition {}
+
+NoSuchPosition is Shown {
+  fn text(self) -> Text {
+    "the position is negative, or beyond the number of events published"
+  }
+}
+
+// A join that a refusing ring turns down, because the subscriber would miss events.
+pub data NoLongerHeld {}
+
+NoLongerHeld is Shown {
+  fn text(self) -> Text { "the ring no longer holds the event at that position" }
+}
+
 pub data NotSubscribed {}
 
 NotSubscribed is Shown {
@@ -123,7 +139,7 @@ pub type Ring<T: Owned> {
   claim every pub method { @capacity == old @capacity and @when_full == old @when_full }
   claim every pub method except [publish] { identical(@history, old @history) }
   claim every pub method except [close] { @is_closed == old @is_closed }
-  claim every pub method except [subscribe, unsubscribe, leave] {
+  claim every pub method except [subscribe, subscribe_at, unsubscribe, leave] {
     @subscriber_count() == (old self).subscriber_count()
   }
 
@@ -213,15 +229,45 @@ pub fn Ring.subscribe(edit self, start: Start) -> Subscriber<T> uses tasks {
   // A plain ring uses its grant of tasks only for the key.
   claim never uses tasks except [tasks.Notify.new]
 
-  oldest = @oldest()
-  next = match start {
+  @add_cursor(match start {
     :next => @published
-    :oldest => oldest
+    :oldest => @oldest()
+  })
+}
+
+// Adds a subscriber that starts at a position, such as one from `leave`. If the event there is no
+// longer held, an overwriting ring reports a gap first, and a refusing one refuses the join.
+pub fn Ring.subscribe_at(edit self, position: Int) -> Subscriber<T>
+    fails NoSuchPosition | NoLongerHeld uses tasks {
+  claim (fails NoSuchPosition) == not (0 <= position <= @published)
+  claim (fails NoLongerHeld) == (@when_full == :refuse and 0 <= position < @published - @capacity)
+  claim if fails { identical(self, old self) }
+  claim if succeeds {
+    (old self).progress(result) is none
+      and @position(result) == position
+      and @progress(result) is some(progress)
+      and progress.start == position
+      and progress.received == 0
+      and progress.waiting == min(@published - position, @capacity)
   }
 
-  count_arrival(edit @slots, edit @caught_up_count, next - oldest)
+  claim if succeeds { @changed_only(result, old self) }
+  claim @subscriber_count() == (old self).subscriber_count() + Int(succeeds)
+  claim never uses tasks except [tasks.Notify.new]
+
+  if position < 0 or position > @published { fail NoSuchPosition {} }
+  if @when_full == :refuse and position < @oldest() { fail NoLongerHeld {} }
+  @add_cursor(position)
+}
+
+fn Ring.add_cursor(edit self, start: Count) -> Subscriber<T> {
+  proved require start <= @published and (@when_full == :overwrite or start >= @oldest())
+
+  // A cursor that's behind the oldest event isn't in any count.
+  index = start - @oldest()
+  if index >= 0 { count_arrival(edit @slots, edit @caught_up_count, index) }
   key = SubscriberKey.new()
-  Subscriber { id: @cursors.add(Cursor { key, start: next, next }), key }
+  Subscriber { id: @cursors.add(Cursor { key, start, next: start }), key }
 }
 
 // Removes a subscriber, so that no event is kept for it. Returns its final progress, or none if it

@@ -203,6 +203,10 @@ test "counts are exact up to the largest Int" {
   expect ring.receive_all(reader) == [:missed(Int.max_value() - 1), :event(3)]
   expect ring.progress(reader)
     == Progress { start: 0, received: 1, missed: Int.max_value() - 1, waiting: 0 }
+
+  expect ring.position_of(reader) == Int.max_value()
+  expect ring.receive(ring.subscribe_at(Int.max_value())) is none
+  expect ring.receive_all(ring.subscribe_at(0)) == [:missed(Int.max_value() - 1), :event(3)]
 }
 
 test "a reader that's always behind still gets an event from each drain" {

@@ -27,6 +27,11 @@ fn run_round(edit ring: Ring<Int>, reader: Subscriber<Int>, edit laggard: Subscr
 
   expect ring.unsubscribe(laggard) is not none and ring.unsubscribe(laggard) is none
   _ = ring.receive(laggard) catch NotSubscribed(_) {}
+  for position in [0, ring.published, ring.published + 1] {
+    visitor = ring.subscribe_at(position) catch _ { continue }
+    expect ring.position_of(visitor) == position and ring.leave(visitor)?.position == position
+  }
+
   laggard = ring.subscribe(if ring.published % 3 == 0 { :next } else { :oldest })
 }
 

@@ -1,6 +1,7 @@
 // Compares the ring with a plain model of SPEC.md, through the interface that a user sees.
 import broadcast {
-  Closed, Delivery, Departure, Full, NotSubscribed, Progress, Ring, Start, Subscriber, WhenFull,
+  Closed, Delivery, Departure, Full, NoLongerHeld, NoSuchPosition, NotSubscribed, Progress, Ring,
+  Start, Subscriber, WhenFull,
 }
 
 // In the model, each reader has its own queue of the events that it's waiting for.
@@ -53,6 +54,14 @@ fn Model.subscribe(edit self, start: Start) {
   @readers.push(Reader { start: @published - waiting.size, waiting })
 }
 
+// Returns the reader that would start at a position. It has lost what's no longer held.
+fn Model.reader_at(self, position: Int) -> Reader? {
+  if position < 0 or position > @published { return none }
+  waiting = @held.filter(event => event >= position)
+  lost = @published - position - waiting.size
+  Reader { start: position, waiting, missed: lost, unreported: lost }
+}
+
 fn Reader.receive(edit self) -> Delivery<Int>? {
   if @unreported > 0 { return :missed(replace(edit @unreported, 0)) }
   if @waiting.is_empty() { return none }
@@ -76,11 +85,15 @@ fn Reader.lag(self) -> Int { @unreported + @waiting.size }
 type Pick = u8
 type Burst = Int where 1 <= it <= 6
 type Limit = Int where 0 <= it <= 6
+
+// How far a position is behind the number published.
+type Lag = Int where -2 <= it <= 8
 type SmallCapacity = Int where 1 <= it <= 5
 
 type Step =
   | publish(Burst)
   | subscribe(Start)
+  | subscribe_behind(Lag)
   | unsubscribe(Pick)
   | leave(Pick)
   | receive(Pick)
@@ -111,6 +124,7 @@ fn Pair.take_step(edit self, step: Step) {
   match step {
     :publish(burst) => for _ in 0..burst { @publish() }
     :subscribe(start) => @subscribe(start)
+    :subscribe_behind(lag) => @subscribe_at(@model.published - lag)
     :unsubscribe(pick) => if @picked(pick) is some(index) { @unsubscribe(index) }
     :leave(pick) => if @picked(pick) is some(index) { @leave(index) }
     :receive(pick) => if @picked(pick) is some(index) { @receive(index) }
@@ -146,6 +160,22 @@ fn Pair.subscribe(edit self, start: Start) {
   @subscribers.push(subscriber)
   @model.subscribe(start)
   @strangers.push(@other_ring.subscribe(start))
+}
+
+fn Pair.subscribe_at(edit self, position: Int) {
+  match @model.reader_at(position) {
+    none => { expect @ring.subscribe_at(position) fails NoSuchPosition {} }
+    some(reader) if reader.missed > 0 and @model.when_full == :refuse => {
+      expect @ring.subscribe_at(position) fails NoLongerHeld {}
+    }
+    some(reader) => {
+      subscriber = @ring.subscribe_at(position)
+      expect not @subscribers.has(subscriber)
+      @subscribers.push(subscriber)
+      @model.readers.push(reader)
+      @strangers.push(@other_ring.subscribe_at(0))
+    }
+  }
 }
 
 fn Pair.unsubscribe(edit self, index: Int) {
@@ -245,6 +275,7 @@ fn explore(pair: Pair, depth: Int) {
     :publish(2),
     :subscribe(:next),
     :subscribe(:oldest),
+    :subscribe_behind(2),
     :unsubscribe(0),
     :receive(0),
     :receive(1),
