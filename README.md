@@ -120,8 +120,8 @@ fn main() {
 }
 ```
 
-The port has `publish`, `can_publish`, `close`, `subscribe`, `unsubscribe`, `leave`, `is_at_end`,
-`progress`, `position_of` and `slowest`, and a call for each setting and count, such as
+The port has `publish`, `can_publish`, `close`, `subscribe`, `subscribe_at`, `unsubscribe`, `leave`,
+`is_at_end`, `progress`, `position_of` and `slowest`, and a call for each setting and count, such as
 `Orders.published()`. It has no `peek`. These functions take the port as their first argument:
 
 | Call | What it does |

@@ -66,6 +66,16 @@ pub fn SharedRing.subscribe(edit self, start: Start) -> Subscriber<T> uses tasks
   @ring.subscribe(start).recast()
 }
 
+pub fn SharedRing.subscribe_at(edit self, position: Int) -> Subscriber<T>
+    fails NoSuchPosition | NoLongerHeld uses tasks {
+  claim (fails NoSuchPosition) == not (0 <= position <= @published())
+  claim (fails NoLongerHeld)
+    == (@when_full() == :refuse and 0 <= position < @published() - @capacity())
+  claim if fails { identical(self, old self) } else { @position(result) == position }
+
+  @ring.subscribe_at(position).recast()
+}
+
 pub fn SharedRing.unsubscribe(edit self, subscriber: Subscriber<T>) -> Progress? uses tasks {
   progress = try @progress(subscriber)
   @ring.unsubscribe(subscriber.recast())

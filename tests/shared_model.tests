@@ -1,18 +1,26 @@
 // Compares a SharedRing with a plain Ring, which tests/model.tests compares with the model. There's
 // one task, so each wait has a limit of zero.
 import broadcast {
-  Closed, Delivery, Full, NotSubscribed, ReadOutcome, Ring, SharedRing, Start, Subscriber, WhenFull,
-  drain, receive, wait_to_drain, wait_to_publish, wait_to_receive,
+  Closed, Delivery, Full, NoLongerHeld, NoSuchPosition, NotSubscribed, ReadOutcome, Ring,
+  SharedRing, Start, Subscriber, WhenFull, drain, receive, wait_to_drain, wait_to_publish,
+  wait_to_receive,
 }
 
 shared port Events = SharedRing<Int>
 
 type Limit = Int where 0 <= it <= 3
+type Lag = Int where -1 <= it <= 5
 type SmallCapacity = Int where 1 <= it <= 3
 
 // A Bool says whether to make the waiting form of the call.
 type Reading = receive(Bool) | drain(Bool, Limit) | unsubscribe | leave
-type Step = publish(Bool, Limit) | subscribe(Start) | read(u8, Reading) | close
+
+type Step =
+  | publish(Bool, Limit)
+  | subscribe(Start)
+  | subscribe_behind(Lag)
+  | read(u8, Reading)
+  | close
 
 // One subscriber, as each of the rings knows it.
 data Twins { plain: Subscriber<Int>, shared: Subscriber<Int> }
@@ -38,6 +46,19 @@ fn publish_to_both(edit ring: Ring<Int>, does_wait: Bool) {
   } else {
     expect Events.publish(event) fails Full {}
   }
+}
+
+fn subscribe_both_at(edit ring: Ring<Int>, edit readers: List<Twins>, position: Int) {
+  plain = ring.subscribe_at(position) catch failure {
+    match failure {
+      NoSuchPosition(_) => { expect Events.subscribe_at(position) fails NoSuchPosition {} }
+      NoLongerHeld(_) => { expect Events.subscribe_at(position) fails NoLongerHeld {} }
+    }
+
+    return
+  }
+
+  readers.push(Twins { plain, shared: Events.subscribe_at(position) })
 }
 
 fn read_shared(reader: Subscriber<Int>, reading: Reading, edit log: List<Text>) {
@@ -80,6 +101,7 @@ fn take_step(edit ring: Ring<Int>, edit readers: List<Twins>, step: Step) {
     :publish(does_wait, extra) => for _ in 0..=extra { publish_to_both(edit ring, does_wait) }
     :subscribe(start) =>
       readers.push(Twins { plain: ring.subscribe(start), shared: Events.subscribe(start) })
+    :subscribe_behind(lag) => subscribe_both_at(edit ring, edit readers, ring.published - lag)
     :read(pick, reading) => if not readers.is_empty() {
       twins = readers[Int(pick) % readers.size]
       var got = List<Text>(), expected = List<Text>()

@@ -1,8 +1,8 @@
 // Tasks that wait on one ring at the same time, in every order that the simulator tries. A task
 // that's left waiting fails the test.
 import broadcast {
-  Delivery, NotSubscribed, Progress, SharedRing, Subscriber, WhenFull, receive, wait_to_drain,
-  wait_to_publish, wait_to_receive,
+  Delivery, NoLongerHeld, NotSubscribed, Progress, SharedRing, Subscriber, WhenFull, receive,
+  wait_to_drain, wait_to_publish, wait_to_receive,
 }
 import cores
 import sim { Sim }
@@ -171,5 +171,67 @@ test "a close or a leave ends a wait, however it falls against the wait's start"
       2 | 3 => { expect wait_to_publish(Events, job) == :closed(job) }
       else => _ = Events.unsubscribe(leaver)
     }))
+  }
+}
+
+// Reads until the end, or until another task ends the subscription. Each event is its own position,
+// so `next` is the one that's due. Returns the position after the last delivery.
+fn read_from(reader: Subscriber<Int>, start: Int) -> Int {
+  var next = start
+  while (wait_to_receive(Events, reader) catch NotSubscribed(_) { return next }) is :ok(delivery) {
+    match delivery {
+      :event(event) => {
+        expect event == next
+        next += 1
+      }
+      :missed(gap) => {
+        expect Events.when_full() == :overwrite
+        next += gap
+      }
+    }
+  }
+
+  next
+}
+
+// How far a reader got by its own account, and by the account of the task that made it leave.
+type Stop { positions: [Int; 2] = [0, 0] }
+
+fn Stop.put(edit self, side: Int, position: Int) { @positions[side] = position }
+
+fn Stop.both(self) -> [Int; 2] { @positions }
+
+locked port Stops = Stop { put, both }
+
+test "a leave that races with reads and publishes gives the position to resume from" {
+  on_cores = each(false, true)
+  total = 6
+  with Events = SharedRing<Int>.new(2, each(WhenFull.all)), Stops = Stop {} {
+    reader = Events.subscribe(:next)
+    simulate(only: [], () => run_all(on_cores, 3, job => match job {
+      0 => Stops.put(0, read_from(reader, 0))
+      1 => {
+        _ = tasks.sleep(1ms * Sim.below(total))
+        position = Events.leave(reader)?.position else panic("nobody else leaves")
+        Stops.put(1, position)
+        _ = tasks.sleep(1ms * Sim.below(4))
+        resumed = Events.subscribe_at(position) catch NoLongerHeld(_) {
+          expect Events.when_full() == :refuse and position < Events.published() - 2
+          return
+        }
+
+        expect read_from(resumed, position) == total
+      }
+      else => {
+        for event in 0..total {
+          expect wait_to_publish(Events, event) == :published
+          _ = tasks.sleep(1ms * Sim.below(2))
+        }
+
+        Events.close()
+      }
+    }))
+
+    expect Stops.both()[0] == Stops.both()[1]
   }
 }
