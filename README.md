@@ -163,6 +163,12 @@ Of a `Ring`:
 - Its counts match what it was given, and received, missed and waiting add up to everything
   published since its start.
 - In a refusing ring, no subscriber misses anything.
+- `position_of` and `leave` give the position just past all that the subscriber was given or told it
+  missed. If it resumes from there, it gets no event twice and none is skipped without a report,
+  whatever calls were made while it was away.
+- `subscribe_at` is refused exactly when the position is negative or beyond the number published, or
+  a refusing ring no longer holds its event. A refused join changes nothing. Otherwise the new
+  subscriber starts at that position, and all of this list holds for it.
 - A publish is refused as closed exactly when the ring is closed. Otherwise it's refused exactly
   when the ring is a refusing one and some subscriber has a whole ringful unread. A refused publish
   changes nothing.
@@ -192,7 +198,12 @@ A `SharedRing` keeps its events in a `Ring`, and a wait is a series of tries. Of
 - A publish either adds just its event, or changes no event and gives its own back. It's refused as
   closed exactly when the ring is closed.
 
-Whether a try is blocked, and how the waits put their tries together, are only tested.
+Its `subscribe_at` is refused exactly when a `Ring`'s is, and then changes nothing. Otherwise it
+starts at the position that was asked for. `position_of` and `leave` give the position that the
+`Ring` has for the subscriber.
+
+Whether a try is blocked, how the waits put their tries together, and leaving and resuming while
+other tasks read or publish, are only tested.
 
 The proofs are checked for rings of Text (and of Int, for single calls), and `drain`'s for the
 closures in this package. They're about calls that return, and rely on the standard library's claims.

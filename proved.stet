@@ -4,12 +4,14 @@
 // to prove the ring's guards again, and those rest on claims that an importer's release may skip.
 must only panic explicitly
 
-import ./broadcast { Count, Progress, Ring, Start, Subscriber }
+import ./broadcast { Count, NoLongerHeld, Progress, Ring, Start, Subscriber }
 
 pub type Call =
   | publish(Text)
   | subscribe(Start)
+  | subscribe_at(Int)
   | unsubscribe(Subscriber<Text>)
+  | leave(Subscriber<Text>)
   | receive(Subscriber<Text>)
   | drain(Subscriber<Text>, Count)
   | close
@@ -33,15 +35,94 @@ pub fn follow(edit ring: Ring<Text>, start: Start, calls: [Call]) -> Transcript 
 
   first = ring.published - if start == :oldest { ring.size() } else { 0 }
   reader = ring.subscribe(start)
+  transcribe(edit ring, reader, first, calls)
+}
+
+// The same, for a subscriber that joins at a position.
+pub fn follow_from(edit ring: Ring<Text>, position: Int, calls: [Call]) -> Transcript {
+  claim fails == not can_start_at(old ring, position)
+  claim if succeeds {
+    result.start == position and is_in_order(result.seen, position, ring)
+  }
+
+  claim if succeeds { counts_agree(result.seen, position, result.reader, ring) }
+  claim if succeeds and old ring.when_full == :refuse { not result.seen.has(none) }
+  claim if succeeds and result.was_told_end { position + result.seen.size == ring.published }
+
+  reader = ring.subscribe_at(position)
+  transcribe(edit ring, reader, position, calls)
+}
+
+// Follows a subscriber that reads, leaves, stays away while others make calls, and resumes from the
+// position that it was given. Returns all that it saw, under both identifiers. It may have started
+// by resuming too.
+pub fn follow_across_break(
+  edit ring: Ring<Text>,
+  start: Int,
+  before: [Call],
+  away: [Call],
+  after: [Call],
+) -> List<Text?> {
+  claim if succeeds { is_in_order(result, start, ring) }
+
+  // Only a refusing ring that has moved on can turn the reader away.
+  claim if can_start_at(old ring, start) and fails {
+    fails NoLongerHeld(_) and ring.when_full == :refuse and ring.published - start > ring.capacity
+  }
+
+  early = follow_from(edit ring, start, before)
+  departure = ring.leave(early.reader) else never
+  for call in away {
+    invariant is_in_order(early.seen, start, ring)
+
+    call_unobserved(edit ring, call) catch _ {}
+  }
+
+  late = follow_from(edit ring, departure.position, after)
+  early.seen + late.seen
+}
+
+fn call_unobserved(edit ring: Ring<Text>, call: Call) {
+  claim keeps_history(ring, old ring)
+
+  match call {
+    :publish(event) => ring.publish(event)
+    :subscribe(start) => _ = ring.subscribe(start)
+    :subscribe_at(position) => _ = ring.subscribe_at(position)
+    :unsubscribe(other) => ring.unsubscribe(other)
+    :leave(other) => _ = ring.leave(other)
+    :receive(other) => _ = ring.receive(other)
+    :drain(other, limit) => ring.drain(other, _ => {}, limit)
+    :close => ring.close()
+    :is_at_end => {}
+  }
+}
+
+// Makes the calls, and records what a subscriber that has just joined at `first` is given.
+fn transcribe(
+  edit ring: Ring<Text>,
+  reader: Subscriber<Text>,
+  first: Int,
+  calls: [Call],
+) -> Transcript {
+  proved require is_faithful([], first, reader, ring)
+  claim succeeds and result.reader == reader and result.start == first
+  claim succeeds and is_faithful(result.seen, first, reader, ring)
+  claim if succeeds and result.was_told_end { first + result.seen.size == ring.published }
+  claim keeps_history(ring, old ring)
+
   var seen = List<Text?>(), was_told_end = false
   for call in calls {
     invariant is_faithful(seen, first, reader, ring)
+    invariant keeps_history(ring, old ring)
     invariant if was_told_end { ring.is_closed and first + seen.size == ring.published }
 
     match call {
       :publish(event) => ring.publish(event) catch _ { continue }
       :subscribe(other_start) => _ = ring.subscribe(other_start)
+      :subscribe_at(position) => _ = ring.subscribe_at(position) catch _ { continue }
       :unsubscribe(other) => if other != reader { ring.unsubscribe(other) }
+      :leave(other) => if other != reader { _ = ring.leave(other) }
       :receive(other) if other != reader => _ = ring.receive(other) catch _ { continue }
       :receive(_) => match ring.receive(reader) {
         some(:event(event)) => seen.push(event)
@@ -136,6 +217,21 @@ pub fn drain_impatiently(
   }
 
   attempt
+}
+
+// The ring has the same settings, and events have only been added to its history.
+spec fn keeps_history(ring: Ring<Text>, before: Ring<Text>) -> Bool {
+  ring.when_full == before.when_full
+    and ring.published >= before.published
+    and every position in 0..before.published {
+      ring.history[position].event == before.history[position].event
+    }
+}
+
+// Whether the position has been reached, and starting there would lose nothing in a refusing ring.
+spec fn can_start_at(ring: Ring<Text>, position: Int) -> Bool {
+  0 <= position <= ring.published
+    and (ring.when_full == :overwrite or ring.published - position <= ring.capacity)
 }
 
 // The reader has the same start, and has received `count` more events than it had.
