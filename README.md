@@ -56,6 +56,45 @@ demo/main.stet has a log viewer and an order pipeline.
 - No call of a `Ring` waits. You can put one behind a port, as tests/tasks.tests does, but tasks
   that wait need a `SharedRing`.
 
+## Resuming
+`leave` gives a subscriber's position, and `subscribe_at` carries on from it, on a `Ring` or a
+`SharedRing`.
+
+```stet
+import you/broadcast { Ring, Subscriber }
+
+fn show(edit log: Ring<Text>, viewer: Subscriber<Text>) {
+  log.drain(viewer, delivery => match delivery {
+    :event(line) => Console.print(line)
+    :missed(count) => Console.print("missed {count}")
+  })
+}
+
+fn main() {
+  var log = Ring<Text>.new(2, :overwrite)
+  viewer = log.subscribe(:next)
+  log.publish("one")
+  show(edit log, viewer)  // Prints "one".
+
+  departure = log.leave(viewer) else panic("the viewer was subscribed")
+  for line in ["two", "three", "four"] { log.publish(line) }
+
+  resumed = log.subscribe_at(departure.position)
+  show(edit log, resumed)  // Prints "missed 1", "three" and "four".
+}
+```
+
+- Nothing is kept for a subscriber while it's away. A refusing ring has no gaps, so once it has
+  displaced the event at a position, joining there fails with `NoLongerHeld`. To keep your place in
+  one, stay subscribed.
+- A position is a plain number, and `published` is that of the next event. A ring can't tell if one
+  came from another ring.
+- Don't work a position out from `progress`, whose `missed` includes a gap that's yet to be reported.
+- On a `SharedRing`, take the position from `leave`, since another task could read between
+  `position_of` and `unsubscribe`. Leave from the task that reads, or after it has stopped. If you
+  leave while a handler runs, its call fails with `NotSubscribed` and its delivery isn't received,
+  so a subscriber that resumes is lent that again.
+
 ## Waiting
 Make a `shared port` from a `SharedRing`, or a `locked port` to share it between cores. This is a
 whole pipeline, for orders that can't be copied.

@@ -16,4 +16,5 @@ try_example() {
 }
 
 try_example 1 'missed 1\ntwo\nthree\n'
-try_example 2 'billed kettle, lamp, rug\nshipped kettle, lamp, rug\n'
+try_example 2 'one\nmissed 1\nthree\nfour\n'
+try_example 3 'billed kettle, lamp, rug\nshipped kettle, lamp, rug\n'
