@@ -52,10 +52,25 @@ fn time_churn(subscriber_count: Size) {
   report("leave, join and publish, {subscriber_count} subscribed", start, ring.published)
 }
 
+fn time_resume(subscriber_count: Size) {
+  var ring = Ring<Int>.new(1000, :overwrite)
+  var readers = subscribe_all(edit ring, subscriber_count)
+  start = Clock.monotonic()
+  for round in 0..calls / 3 {
+    edit reader = readers[round % subscriber_count]
+    departure = ring.leave(reader) else panic("every reader is subscribed")
+    ring.publish(round)
+    reader = ring.subscribe_at(departure.position)
+  }
+
+  report("leave, publish, resume, {subscriber_count} subscribed", start, ring.published)
+}
+
 fn main() {
   for subscriber_count in [1, 1000, 1_000_000] {
     time_publish(subscriber_count)
     time_receive(subscriber_count)
     time_churn(subscriber_count)
+    time_resume(subscriber_count)
   }
 }

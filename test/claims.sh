@@ -45,6 +45,14 @@ fn leave(edit orders: Ring<Order>, worker: Subscriber<Order>) -> Int {
   orders.unsubscribe(worker)?.missed else 0
 }
 
+fn rejoin(edit orders: Ring<Order>, worker: Subscriber<Order>) -> Subscriber<Order>? {
+  claim if succeeds and result is some(resumed) {
+    orders.position_of(resumed) == (old orders).position(worker)
+  }
+
+  orders.subscribe_at((try orders.leave(worker)).position)
+}
+
 fn has_workers(orders: Ring<Order>) -> Bool {
   claim result == (orders.subscriber_count() > 0)
 
@@ -64,12 +72,20 @@ fn send_shared(edit orders: SharedRing<Order>, take order: Order) {
   orders.publish(order)
 }
 
+fn join_shared(edit orders: SharedRing<Order>, position: Int) -> Subscriber<Order> {
+  claim if succeeds { orders.position_of(result) == position }
+
+  orders.subscribe_at(position)
+}
+
 fn main() {
   var shared = SharedRing<Order>.new(1, :refuse)
   send_shared(edit shared, Order { item: "kettle" })
+  _ = join_shared(edit shared, 0)
 
   var orders = Ring<Order>.new(2, :refuse)
-  worker = join(edit orders)
+  first = join(edit orders)
+  worker = rejoin(edit orders, first) else panic("the worker was subscribed")
   for item in ["lamp", "rug"] { send(edit orders, Order { item }) }
   Console.print("{step(edit orders, worker)} {has_news(orders, worker)} {has_workers(orders)}")
   catch_up(edit orders, worker)

@@ -37,6 +37,9 @@ for must in '' 'must terminate' 'must only panic explicitly'; do
     '(1, 1, true)'
   try_call 'show(orders.progress(worker)?.waiting else -1)' 1
   try_call 'show(orders.unsubscribe(worker)?.waiting else -1)' 1
+  try_call 'show(orders.position_of(worker) else -1)' 0
+  try_call 'show(orders.leave(worker)?.position else -1)' 0
+  try_call 'show(orders.subscribe_at(1) != worker)' true
   try_call 'if orders.peek(worker) is some(:event(order)) { show(order.item) }' lamp
   try_call 'if orders.receive(worker) is some(:event(order)) { show(order.item) }' lamp
   try_call 'orders.close(); show((orders.is_closed, orders.is_at_end(worker)))' '(true, false)'

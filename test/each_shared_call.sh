@@ -39,6 +39,9 @@ for must in '' 'must terminate' 'must only panic explicitly'; do
   try_call 'Orders.close(); show((Orders.is_at_end(worker), Orders.slowest() == worker))' \
     '(false, true)'
   try_call 'show(Orders.unsubscribe(worker)?.waiting else -1)' 1
+  try_call 'show(Orders.position_of(worker) else -1)' 0
+  try_call 'show(Orders.leave(worker)?.position else -1)' 0
+  try_call 'show(Orders.subscribe_at(1) != worker)' true
   try_call 'if broadcast.receive(Orders, worker) is some(:event(order)) { show(order.item) }' lamp
   try_call "broadcast.drain(Orders, worker, $visit)" lamp
   try_call 'if broadcast.wait_to_receive(Orders, worker) is :ok(:event(order)) { show(order.item) }' \

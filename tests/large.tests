@@ -56,3 +56,15 @@ test "an identifier that was given up stays dead, however often its place is reu
     ring.unsubscribe(newer)
   }
 }
+
+test "a reader that leaves after each delivery gets a large gap, and then every event once" {
+  var ring = Ring<Int>.new(many, :overwrite), position = 0
+  for event in 0..2 * many { ring.publish(event) }
+  for round in 0..=many {
+    reader = ring.subscribe_at(position)
+    expect ring.receive(reader) == if round == 0 { :missed(many) } else { :event(position) }
+    position = ring.leave(reader)?.position else panic("the reader was subscribed")
+  }
+
+  expect position == 2 * many and ring.subscriber_count() == 0
+}
