@@ -4,8 +4,9 @@
 - **Should leaving wait for a running handler?** It doesn't, as with `unsubscribe`. The lent event
   isn't received yet, so the position is that event's, and the handler's call fails as not
   subscribed. A subscriber that resumes is lent it again, as after any failed call, even if the
-  handler had finished its work. A later position would skip the event if the handler failed. Only
-  waiting, or refusing to leave, would avoid both, and a handler that left would wait for itself.
+  handler had finished its work. So rule 13 covers only events that were received. A later position
+  would skip the event if the handler failed. Only waiting, or refusing to leave, would avoid both,
+  and a handler that left would wait for itself.
 
 ## Rules that must always hold
 1. I get events in the order they were published, and never the same one twice.
@@ -28,7 +29,7 @@
     event.
 12. I'm told of the end only after every event since my starting point has been given to me or
     reported as missed.
-13. If I leave and resume from the position that I was given, I receive no event twice, and none is
+13. If I leave and resume from the position that I was given, I get no event twice, and none is
     skipped without my being told.
 14. A refused join changes nothing.
 

@@ -89,7 +89,7 @@ fn main() {
   one, stay subscribed.
 - A position is a plain number, and `published` is that of the next event. A ring can't tell if one
   came from another ring.
-- Don't work a position out from `progress`, whose `missed` includes a gap that's yet to be reported.
+- Don't work a position out from `progress`, whose `missed` can include an unreported gap.
 - On a `SharedRing`, take the position from `leave`, since another task could read between
   `position_of` and `unsubscribe`. Leave from the task that reads, or after it has stopped. If you
   leave while a handler runs, its call fails with `NotSubscribed` and its delivery isn't received,

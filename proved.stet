@@ -73,6 +73,7 @@ pub fn follow_across_break(
   early = follow_from(edit ring, start, before)
   departure = ring.leave(early.reader) else never
   for call in away {
+    // What the reader saw before it left is still in the ring's history, just where it was.
     invariant is_in_order(early.seen, start, ring)
 
     call_unobserved(edit ring, call) catch _ {}
