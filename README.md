@@ -203,8 +203,8 @@ Of a `Ring`:
   published since its start.
 - In a refusing ring, no subscriber misses anything.
 - `position_of` and `leave` give the position just past all that the subscriber was given or told it
-  missed. If it resumes from there, it gets no event twice and none is skipped without a report,
-  whatever calls were made while it was away.
+  missed. If the ring lets it resume from there, it gets no event twice and none is skipped without
+  a report, whatever calls were made while it was away.
 - `subscribe_at` is refused exactly when the position is negative or beyond the number published, or
   a refusing ring no longer holds its event. A refused join changes nothing. Otherwise the new
   subscriber starts at that position, and all of this list holds for it.
@@ -226,23 +226,26 @@ Of a `Ring`:
   capacity or the mode.
 - `subscriber_count` starts at 0, and changes only by one for each subscriber that joins or leaves.
 - `slowest` names a current subscriber that nobody is behind, whenever there are any.
-- Subscribing makes just one identifier work, which is the one that it returns, and leaving stops
-  it. Reading or leaving with an identifier that doesn't work is refused, and changes nothing.
+- Subscribing makes only the returned identifier work, and leaving stops it from working. Reading or
+  leaving with an identifier that doesn't work is refused, and changes nothing.
 
-A `SharedRing` keeps its events in a `Ring`, and a wait is a series of tries. Of a single try:
-- A read finds the end exactly when the ring is closed and the subscriber is past every event. One
-  that's blocked, fails or finds the end moves no subscriber.
+Much less is proved of a `SharedRing`, though it keeps its events in a `Ring`:
+- `publish` and `subscribe_at` are refused exactly when a `Ring`'s are, and then change nothing.
+- A subscriber that joins at a position starts there. `position_of` and `leave` give the position
+  that the ring has recorded for it.
+- Each time `wait_to_publish` tries, it either adds its event once, or adds nothing and keeps the
+  event. It finds the ring closed exactly when it is.
+- Each time a read tries, it finds the end exactly when the ring is closed and the subscriber is
+  past every event. A try that gets no delivery moves no subscriber.
 - The event that's picked for a handler is the subscriber's next one that's still held, with the
   exact gap before it.
-- A publish either adds just its event, or changes no event and gives its own back. It's refused as
-  closed exactly when the ring is closed.
 
-Its `subscribe_at` is refused exactly when a `Ring`'s is, and then changes nothing. Otherwise it
-starts at the position that was asked for. `position_of` and `leave` give the position that the
-`Ring` has for the subscriber.
-
-Whether a try is blocked, how the waits put their tries together, and leaving and resuming while
-other tasks read or publish, are only tested.
+The rest of a `SharedRing` is only tested. That includes:
+- that its reads give events in order, with no repeats and with exact gaps;
+- that a subscriber's counts and position match what it was given, and so that resuming repeats and
+  skips nothing;
+- that only `close` closes it, and that one subscriber's calls leave the others alone;
+- when a call has to wait, and what it returns in the end.
 
 The proofs are checked for rings of Text (and of Int, for single calls), and `drain`'s for the
 closures in this package. They're about calls that return, and rely on the standard library's claims.
