@@ -73,3 +73,115 @@ README.md or NOTES.md allows each of these, but each could hurt a user. I reprod
 - Events that are none, `()` or a `Frozen`.
 - Releasing importers with claims of their own, which resume, pipe one shared ring into another, or
   read a second ring in a handler.
+
+## 2027-01-06, second review, at 7ff283e
+I looked where the first review didn't: limits on memory, cores that have other work, a real server
+and JavaScript. I found two more bugs, both in `SharedRing`, and none in `Ring`. The code hasn't
+changed since that review, so its bug is still open too.
+
+### Bug 1: a read that's stopped by a memory limit loses its event, and resuming skips it untold
+**Input.** The reader has a limit on memory, as a server's connections do, and one event doesn't fit
+in it. This fails under `stet test`:
+
+```stet
+import broadcast { SharedRing, wait_to_receive }
+import sim
+import tasks
+
+shared port Orders = SharedRing<Text>
+
+test "an order that a read never returned is there after resuming" {
+  sim.allow_panics(1)
+  with Orders = SharedRing<Text>.new(4, :refuse) {
+    worker = Orders.subscribe(:next)
+    Orders.publish("x".repeat(2_000_000))
+    limits = tasks.Limits { memory: 1 << 20 }
+    expect tasks.isolated(limits: limits, () => _ = wait_to_receive(Orders, worker))
+      fails tasks.StopReport { .. }
+
+    expect Orders.leave(worker)?.position == 0
+  }
+}
+```
+
+**Right answer.** Position 0, with nothing received. The call never returned, so the subscriber was
+never given the order. Rule 4 says that it misses nothing in a refusing ring, and rule 13 that
+resuming skips nothing without a report.
+
+**What it did.** It gave position 1. In a built program I published "kettle", the 2 MB order and
+"lamp". The worker got "kettle" and was stopped, and then left with 2 received and 0 missed. The one
+that resumed, with no limit, got only "lamp", and no gap. `receive` does the same. When a handler of
+`wait_to_drain` is stopped by the same limit, the order stays unread. The stop itself is reported,
+but nothing says that it cost an order, and NOTES.md gives such a loss only for a publisher.
+
+### Bug 2: a ring that was full for a moment can slow its publishers for minutes
+**Input.** Eight publishers send 200,000 orders from two cores, each of which has other work too.
+The only subscriber leaves after 20 ms, so from then on there's always room. Build this and time it:
+
+```stet
+import broadcast { SharedRing, wait_to_publish }
+import cores
+import tasks
+
+locked port Orders = SharedRing<Int>
+
+fn compute_in_batches() {
+  while tasks.yield_now() {
+    start = Clock.monotonic()
+    while Clock.monotonic() - start < 1ms {}
+  }
+}
+
+fn main() {
+  with Orders = SharedRing<Int>.new(1024, :refuse) {
+    reader = Orders.subscribe(:next)
+    cores.each(3, core => if core == 0 {
+      _ = tasks.sleep(20ms)
+      _ = Orders.unsubscribe(reader)
+    } else {
+      tasks.cancel_when(
+        () => tasks.each_index(4, _ => for n in 0..25_000 { _ = wait_to_publish(Orders, n) }),
+        compute_in_batches,
+      )
+    })
+  }
+}
+```
+
+**Right answer.** It should take about 0.1 s. If the subscriber leaves before publishing starts, the
+same program takes 0.07 s, with the same other work. Being full for 20 ms should add about 20 ms.
+
+**What it did.** On four processors, two runs took 118 s and 131 s, and I stopped a third at 135 s.
+With batches of 0.1 ms it took 63 s, and with no other work 0.2 s. The subscriber needn't leave:
+with one that began to read after 20 ms and kept up, 20,000 orders took 5 to 8 s. Two publishers on
+two cores can show it too, less reliably. I didn't see it with one publisher, or on one core.
+
+### For the owner to decide
+The docs allow each of these, or don't speak of it, but each could hurt a user. I reproduced them.
+1. **A handler that publishes to its own refusing ring can wait for itself.** If the ring is full,
+   the event that it's been lent is what's in the way, and only a time limit ends the wait.
+   README.md says that a handler "may wait and use the ring", and warns only about reading.
+2. **A task that's stopped by a panic leaves its subscriber behind,** and a refusing ring then fills
+   and stays full. A `unique type` whose `cleanup` unsubscribes prevents that, but README.md doesn't
+   show one.
+3. **One busy core can time out every other waiting publisher.** The first in line was on a core
+   that computed for 2 s. A publisher on another core timed out after 1 s, with no subscribers.
+4. **`publish` can starve a waiting publisher.** One waited 1 s and timed out, while over 900 later
+   events were accepted.
+5. **A `SharedRing` can't take an event that holds a handle,** such as an `io.File`. It doesn't
+   compile, and the docs rule out only a `cleanup`.
+6. **Removing `slowest()` until there's room takes quadratic time** if many are tied: 0.2 s for
+   20,000 subscribers, and 4.4 s for 80,000.
+
+### Also tried, with no fault
+- A TCP server on three cores. 12 clients published 24,000 orders of up to 50 KB through a ring of
+  8, while others joined at positions, hung up or panicked. Three readers got all, in one order.
+- 4,000 rings on four real cores, with random time limits and deadlines, a shared identifier and a
+  close at a random moment. The counts matched what was sent and given, and no wait hung.
+- Memory, with 5,000 events of 100 KB each through handlers that panic, stopped publishers and
+  memory limits, and with 30 million events beside a core that never waits. It stayed under 2 MB.
+- A stopped task, alone or nested, whose cleanup is slow or drains, while another core waits.
+- Waits on `cores.map`'s threads, and 48,000 waiting publishers or readers spread over three cores.
+- JavaScript: the demo, and a pipeline with a handler that panics and extreme time limits.
+- Events with a `cleanup` in a `Ring`, which runs once whether they're displaced, refused or left.
+- Calling an internal operation from an importer, and subscribing in a constant. Both are refused.
