@@ -32,6 +32,7 @@
 13. If I leave and resume from the position that I was given, I get no event twice, and none is
     skipped without my being told.
 14. A refused join changes nothing.
+15. A read that's stopped by its memory limit has taken no delivery.
 
 ## Other rules
 - "Unread" means unread by a current subscriber. With no subscribers, a refusing ring accepts
@@ -78,6 +79,8 @@
 - An event that a handler has been lent counts as waiting until the handler returns, and then as
   received, even if it was overwritten meanwhile. If the handler fails, or is stopped by a panic or
   a limit, the event is unread.
+- If another core overwrites an event while a read is copying it, the read reports a gap. But if
+  the reader was a whole ringful behind, the event is treated as lent, and the read gets it.
 - If an identifier is given up while its handler runs, the final counts have that event as waiting,
   the position isn't past it, and the call fails as not subscribed once the handler returns.
 - A shared ring's drain gives at most as many events as were waiting when it began, and may report

@@ -54,7 +54,8 @@ demo/main.stet has a log viewer and an order pipeline.
 - If `drain`'s handler reads another ring, catch that ring's `NotSubscribed` inside the handler.
   Outside it, you can't tell which ring it came from.
 - No call of a `Ring` waits. You can put one behind a port, as tests/tasks.tests does, but tasks
-  that wait need a `SharedRing`.
+  that wait need a `SharedRing`. So do readers with a memory limit, since a port of your own copies
+  an event out after the subscriber has moved past it.
 
 ## Resuming
 `leave` gives a subscriber's position, and `subscribe_at` carries on from it, on a `Ring` or a
@@ -173,6 +174,8 @@ The port has `publish`, `can_publish`, `close`, `subscribe`, `subscribe_at`, `un
 - `timeout` is optional, and with zero or less the call tries once. A task that's canceled or past
   its deadline gets `:canceled`.
 - A read fails with `NotSubscribed` if its identifier doesn't work, or is given up during the call.
+- A read moves past an event only once it has its copy. If a memory limit stops the task before
+  then, the event stays unread.
 - Another task may fill the ring after `can_publish` has said yes, and `publish` drops a refused
   event. To keep it, use `wait_to_publish`, with a limit of zero if you don't want to wait.
 - A handler may wait and use the ring, and holds up no other subscriber's reads. But nobody else
@@ -236,7 +239,9 @@ Much less is proved of a `SharedRing`, though it keeps its events in a `Ring`:
 - Each time `wait_to_publish` tries, it either adds its event once, or adds nothing and keeps the
   event. It finds the ring closed exactly when it is.
 - Each time a read tries, it finds the end exactly when the ring is closed and the subscriber is
-  past every event. A try that gets no delivery moves no subscriber.
+  past every event. Looking for a delivery moves no subscriber, unless it finds a gap.
+- When a read hands in its copy of an event, either the subscriber was at that event and moves just
+  past it, or no subscriber moves.
 - The event that's picked for a handler is the subscriber's next one that's still held, with the
   exact gap before it.
 
@@ -257,6 +262,8 @@ closures in this package. They're about calls that return, and rely on the stand
   nothing (tests/memory.tests), and a built program's peak stays under 8 MB through 20 million
   rounds of Text events and 1.5 million waiting calls (test/memory.sh).
 - Tasks can share a ring, while they publish, read, join and leave.
+- A read that's stopped by its memory limit has taken nothing (tests/stopped_reads.tests, and
+  test/stopped_reads.sh in a built program).
 - Every wait is woken when it can go ahead, the ring is closed or its identifier is given up. One
   that times out, is canceled or finds the ring closed has taken and added nothing. Publishers go in
   order, each delivery goes to one task, and the end comes last. The tests in tests/waiting_*.tests

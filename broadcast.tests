@@ -332,3 +332,37 @@ test "a position passes a gap only once the gap is reported" {
   expect ring.leave(reader) == Departure { position: 5, progress }
   expect ring.position_of(reader) is none and ring.leave(reader) is none
 }
+
+// These take a shared read's two steps by hand, with what another core might do between them.
+
+fn SharedRing.begin_copy(edit self, subscriber: Subscriber<T>) -> Count {
+  :done(some(:event(original))) = @try_receive(subscriber) else panic("an event was due")
+  original.position
+}
+
+test "readers that are a ringful behind still get an event that's overwritten as they copy it" {
+  var ring = SharedRing<Int>.new(1, :overwrite)
+  reader = ring.subscribe(:next)
+  ring.publish(0)
+  expect ring.begin_copy(reader) == 0
+  ring.publish(1)
+  expect ring.progress(reader) == Progress { start: 0, received: 0, missed: 0, waiting: 2 }
+  expect ring.begin_copy(reader) == 0
+  expect ring.accept_copy(reader, 0) and not ring.accept_copy(reader, 0)
+  expect ring.progress(reader) == Progress { start: 0, received: 1, missed: 0, waiting: 1 }
+}
+
+test "a copy doesn't count if its event was missed or lent to a handler, or its reader left" {
+  var ring = SharedRing<Int>.new(2, :overwrite)
+  reader = ring.subscribe(:next)
+  ring.publish(0)
+  expect ring.begin_copy(reader) == 0
+  match each(0..3) {
+    0 => for event in [1, 2] { ring.publish(event) }
+    1 => _ = ring.try_borrow(reader)
+    else => _ = ring.unsubscribe(reader)
+  }
+
+  before = ring.progress(reader)
+  expect not ring.accept_copy(reader, 0) and ring.progress(reader) == before
+}

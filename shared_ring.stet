@@ -12,9 +12,10 @@ pub unique port type SharedRing<T: Owned> {
   // identifier's key too, so that news for one subscriber doesn't wake all the others.
   news: tasks.Notify,
   line: Line = Line.new(),
-  // The subscribers whose handlers are running. Nobody else reads with one of those identifiers,
-  // since the delivery has to stay next in line if its handler fails.
-  borrowers: Map<Id<Cursor>, Borrower> = Map(),
+  // The subscribers whose next event is lent to a handler, or to a read that's copying it. While a
+  // handler runs, nobody else reads with its identifier, since the delivery has to stay next in
+  // line if the handler fails.
+  borrowers: Map<Id<Cursor>, Borrower<T>> = Map(),
 }
   // A lent event is its subscriber's next, apart from a gap of events that were overwritten.
   claim every id, borrower in @borrowers {
@@ -23,9 +24,13 @@ pub unique port type SharedRing<T: Owned> {
       and (cursor.next == borrower.position or borrower.position <= @ring.oldest())
   }
 
-// `position` is that of the event that was lent. A handler that's stopped by a panic or a limit
+// `position` is that of the event that was lent. A borrower that's stopped by a panic or a limit
 // never returns its loan, so a loan also ends with its unit of work.
-type Borrower { unit: tasks.UnitId, position: Count }
+type Borrower<T: Owned> { unit: tasks.UnitId, position: Count, purpose: Purpose<T> }
+
+// A copy holds nobody up. Another read with that identifier copies the same event, even if it's
+// been overwritten since, and the first to finish gets it.
+type Purpose<T: Owned> = handler | copying(Frozen<T>)
 
 // Makes an empty ring.
 pub fn SharedRing.new(capacity: Capacity, when_full: WhenFull) -> SharedRing<T> uses tasks {
@@ -119,23 +124,74 @@ pub fn SharedRing.is_at_end(self, subscriber: Subscriber<T>) -> Bool fails NotSu
 
 pub fn SharedRing.slowest(self) -> Subscriber<T>? { (try @ring.slowest()).recast() }
 
-// Takes the subscriber's next delivery, or none at the end.
+// An event for a read to copy.
+internal data Original<T: Owned> { event: Frozen<T>, position: Count }
+
+// Finds the subscriber's next delivery, or none at the end. It moves past a gap, but only
+// `accept_copy` moves past an event, since the caller may run out of memory as it copies that.
 internal fn SharedRing.try_receive(
   edit self,
   subscriber: Subscriber<T>,
-) -> Try<Delivery<Frozen<T>>?> fails NotSubscribed uses tasks {
+) -> Try<Delivery<Original<T>>?> fails NotSubscribed uses tasks {
   claim fails == ((old self).position(subscriber) is none)
   claim if succeeds {
     (result is :done(none)) == (old self).has_had_all(subscriber)
   }
 
-  claim if fails or result is not :done(some(_)) { identical(@ring, old @ring) }
+  claim if fails or result is not :done(some(:missed(_))) { identical(@ring, old @ring) }
 
   if @is_at_end(subscriber) { return :done(none) }
   if @cue_to_read(subscriber) is some(cue) { return :blocked(cue) }
-  delivery = @ring.receive(subscriber.recast()) else panic("the subscriber had a delivery")
+
+  position = @ring.cursors.at(subscriber.id).next
+  if @borrowers.get(subscriber.id)?.purpose is some(:copying(event)) {
+    return :done(:event(Original { event, position }))
+  }
+
+  index = position - @ring.oldest()
+  if index < 0 {
+    @ring.pass_gap(subscriber.recast(), -index)
+    return :done(:missed(-index))
+  }
+
+  // A read starts again if its event is overwritten during the copy, so a reader that's a ringful
+  // behind could get only gaps. A loan prevents that, but costs too much to make for every read.
+  event = @ring.slots[index].event
+  if @ring.when_full == :overwrite and @ring.published - position == @ring.capacity {
+    @borrowers[subscriber.id] = Borrower {
+      unit: tasks.current_unit(),
+      position,
+      purpose: :copying(event),
+    }
+  }
+
+  :done(:event(Original { event, position }))
+}
+
+// Moves a subscriber past an event that the caller has copied. Returns false if that's no longer
+// its next delivery, or a handler has it.
+internal fn SharedRing.accept_copy(edit self, subscriber: Subscriber<T>, position: Count) -> Bool
+    uses tasks {
+  claim if result {
+    (old self).position(subscriber) == position and @position(subscriber) == position + 1
+  } else {
+    identical(@ring, old @ring)
+  }
+
+  if position >= @ring.published { panic("only an event that was published can be copied") }
+  if @position_of(subscriber) != position { return false }
+
+  // An event that's been overwritten counts as missed, unless it's still on loan.
+  var is_held = position >= @ring.oldest()
+  if @borrowers.has(subscriber.id) {
+    if @cue_to_read(subscriber) is not none { return false }
+    if @borrowers.swap_remove(subscriber.id) is not none { is_held = true }
+  }
+
+  if not is_held { return false }
+  @ring.pass_event(subscriber.recast())
   @offer_room()
-  :done(delivery)
+  true
 }
 
 // An event, with the gap before it, which may be 0. They're lent together so that a reader that's
@@ -162,7 +218,7 @@ internal fn SharedRing.try_borrow(edit self, subscriber: Subscriber<T>) -> Try<L
   next = @ring.cursors.at(subscriber.id).next
   oldest = @ring.oldest()
   position = max(next, oldest)
-  @borrowers[subscriber.id] = Borrower { unit: tasks.current_unit(), position }
+  @borrowers[subscriber.id] = Borrower { unit: tasks.current_unit(), position, purpose: :handler }
   :done(Loan {
     gap: position - next,
     event: @ring.slots[position - oldest].event,
@@ -200,8 +256,11 @@ fn SharedRing.cue_to_read(edit self, subscriber: Subscriber<T>) -> Cue? {
   proved require @position(subscriber) is not none
 
   if @borrowers.get(subscriber.id) is some(borrower) {
-    if not borrower.unit.has_ended() { return :key_or_end(subscriber.key, borrower.unit) }
-    @borrowers.swap_remove(subscriber.id)
+    if borrower.unit.has_ended() {
+      @borrowers.swap_remove(subscriber.id)
+    } else if borrower.purpose is :handler {
+      return :key_or_end(subscriber.key, borrower.unit)
+    }
   }
 
   if @ring.cursors.at(subscriber.id).next == @ring.published {

@@ -63,8 +63,10 @@ pub fn wait_to_publish<T: Owned>(
 // now.
 pub fn receive<T: Owned + Copy>(ring: port SharedRing<T>, subscriber: Subscriber<T>) -> Delivery<T>?
     fails NotSubscribed {
-  :done(delivery) = ring.try_receive(subscriber) else return none
-  thaw(try delivery)
+  match take try_copy(ring, subscriber) {
+    :done(delivery) => delivery
+    :blocked(_) => none
+  }
 }
 
 // Waits for the subscriber's next delivery, and moves past it.
@@ -73,19 +75,29 @@ pub fn wait_to_receive<T: Owned + Copy>(
   subscriber: Subscriber<T>,
   timeout: Duration = forever,
 ) -> ReadOutcome<Delivery<T>> fails NotSubscribed uses tasks {
-  match wait_to_read(ring, subscriber, timeout, () => ring.try_receive(subscriber)) {
-    :ok(delivery) => :ok(thaw(delivery))
-    :end => :end
-    :timed_out => :timed_out
-    :canceled => :canceled
-  }
+  wait_to_read(ring, subscriber, timeout, () => try_copy(ring, subscriber))
 }
 
-fn thaw<T: Owned + Copy>(take delivery: Delivery<Frozen<T>>) -> Delivery<T> {
-  match take delivery {
-    :event(event) => :event(event.into_owned())
-    :missed(gap) => :missed(gap)
+// Takes the subscriber's next delivery, or none at the end. A memory limit can stop the task as it
+// copies an event, so that comes before the subscriber moves, and nothing may allocate afterward.
+fn try_copy<T: Owned + Copy>(
+  ring: port SharedRing<T>,
+  subscriber: Subscriber<T>,
+) -> Try<Delivery<T>?> fails NotSubscribed {
+  // It's a `for`, so that a program with `must terminate` can be released.
+  for _ in 0..Int.max_value() {
+    match take ring.try_receive(subscriber) {
+      :done(some(:event(original))) => {
+        event = original.event.into_owned()
+        if ring.accept_copy(subscriber, original.position) { return :done(:event(event)) }
+      }
+      :done(some(:missed(gap))) => return :done(:missed(gap))
+      :done(none) => return :done(none)
+      :blocked(cue) => return :blocked(cue)
+    }
   }
+
+  panic("losing 2^63 events to other tasks would take centuries")
 }
 
 // Lends `visit` the deliveries that the subscriber has now, as `Ring.drain` does. The ring isn't

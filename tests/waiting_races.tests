@@ -235,3 +235,47 @@ test "a leave that races with reads and publishes gives the position to resume f
     expect Stops.both()[0] == Stops.both()[1]
   }
 }
+
+// An event is copied between two calls of the ring, and another core can act in between.
+test "reads that share an identifier each get an event, as long as one is waiting" {
+  with Events = SharedRing<Int>.new(3, each(WhenFull.all)), Workers = Tally {} {
+    reader = Events.subscribe(:next)
+    for event in 0..3 { Events.publish(event) }
+    simulate(only: [], () => cores.each(3, core => if core == 0 {
+      :ok(delivery) = wait_to_receive(Events, reader, 0s) else panic("an event was waiting")
+      Workers.put(core, [delivery])
+    } else {
+      Workers.put(core, [receive(Events, reader) else panic("an event was waiting")])
+    }))
+
+    expect events_in(Workers.all().flatten()).sorted() == [0, 1, 2]
+  }
+}
+
+test "an event that's overwritten during a read is received or missed, and stays so" {
+  capacity = each(1, 2)
+  with Events = SharedRing<Int>.new(capacity, :overwrite), Workers = Tally {} {
+    reader = Events.subscribe(:next)
+    Events.publish(0)
+    simulate(only: [], () => cores.each(3, core => if core < 2 {
+      Workers.put(core, work(reader, 3 * core, Patience { limit: 1s, is_cancel: false }))
+    } else {
+      var missed = 0
+      for event in 1..=4 {
+        Events.publish(event)
+        for _ in 0..2 {
+          now = Events.progress(reader)?.missed else panic("nobody leaves")
+          expect now >= missed
+          missed = now
+        }
+      }
+
+      Events.close()
+    }))
+
+    events = events_in(Workers.all().flatten())
+    expect Set.of(events).size == events.size
+    expect Events.progress(reader)
+      == Progress { start: 0, received: events.size, missed: 5 - events.size, waiting: 0 }
+  }
+}
