@@ -1,5 +1,5 @@
 // Tests of canceling a drain. The numbered case is from the ticket on five faults.
-import broadcast { SharedRing, Subscriber, drain, wait_to_drain }
+import broadcast { Delivery, SharedRing, Subscriber, WhenFull, drain, receive, wait_to_drain }
 import tasks
 import ./helpers { cancel_after, new_ring }
 
@@ -55,4 +55,50 @@ test "case 3: a handler that fails when it's cut short keeps its order" {
 
     expect Orders.leave(worker)?.position == 1
   }
+}
+
+type Few = Int where 0 <= it <= 6
+type SmallCapacity = Int where 1 <= it <= 4
+
+// Each delivery takes 10 ms, so the cancel comes during delivery number `begun`, or before any.
+test "a waiting drain gives just the deliveries that begin before a cancel, and a plain one all" (
+  when_full: WhenFull,
+  capacity: SmallCapacity,
+  published: Few,
+  max_events: Few,
+  begun: Few,
+  is_deadline: Bool,
+  does_wait: Bool,
+) {
+  with Orders = new_ring<Int>(capacity, when_full) {
+    count = if when_full == :refuse { min(published + 1, capacity) } else { published + 1 }
+    worker = subscribe_and_publish(count)
+    gap = max(count - capacity, 0)
+    var due = List.filled_by(min(count - gap, max_events), index => "event({gap + index + 1})")
+    if gap > 0 and max_events > 0 { due.insert(0, "missed({gap})") }
+    if does_wait { due.truncate(begun) }
+    event_count = due.count(line => line.starts_with("event"))
+
+    var lent = List<Text>()
+    interrupt_after(10ms * begun + 5ms, is_deadline, () => {
+      _ = tasks.sleep(10ms)
+      if does_wait {
+        outcome = wait_to_drain(Orders, worker, delivery => handle(edit lent, delivery), max_events)
+        expect outcome == if begun == 0 { :canceled } else { :ok(event_count) }
+      } else {
+        drain(Orders, worker, delivery => handle(edit lent, delivery), max_events)
+      }
+    })
+
+    // The rest is still there for the next reader, which doesn't have to wait for it.
+    expect lent == due
+    position = if due.is_empty() { 0 } else { gap + event_count }
+    expect Orders.position_of(worker) == position
+    expect (receive(Orders, worker) is none) == (position == count)
+  }
+}
+
+fn handle(edit lent: List<Text>, delivery: Delivery<read Int>) {
+  lent.push("{delivery}")
+  _ = tasks.sleep(10ms)
 }
