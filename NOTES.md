@@ -33,6 +33,7 @@
     skipped without my being told.
 14. A refused join changes nothing.
 15. A read that's stopped by its memory limit has taken no delivery.
+16. A waiting drain starts no delivery once its task is canceled or past its deadline.
 
 ## Other rules
 - "Unread" means unread by a current subscriber. With no subscribers, a refusing ring accepts
@@ -84,7 +85,11 @@
 - If an identifier is given up while its handler runs, the final counts have that event as waiting,
   the position isn't past it, and the call fails as not subscribed once the handler returns.
 - A shared ring's drain gives at most as many events as were waiting when it began, and may report
-  a new gap before any of them. A time limit or a cancel ends only the wait before it.
+  a new gap before any of them. Its own time limit ends only the wait before it.
+- A waiting drain that's canceled after a delivery succeeds with the number of events that it gave,
+  which is 0 if it gave only a gap. A drain that doesn't wait takes no notice of a cancel.
+- A drain doesn't let other tasks run between deliveries. So a cancel from another task reaches it
+  only when its handler waits, though it always notices a deadline.
 - A wait with a time limit of zero or less tries once.
 - A task that's already canceled takes no delivery and adds no event by a waiting call, even if it
   wouldn't have to wait. It's still told of the end, a closed ring or an identifier that doesn't

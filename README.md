@@ -173,6 +173,11 @@ The port has `publish`, `can_publish`, `close`, `subscribe`, `subscribe_at`, `un
 
 - `timeout` is optional, and with zero or less the call tries once. A task that's canceled or past
   its deadline gets `:canceled`.
+- Once its task is canceled or past its deadline, `wait_to_drain` starts no further delivery. If it
+  has given any, it returns `:ok(event_count)`, and the next call reports the cancel. `drain` goes on.
+- An event is received whenever its handler returns, even if a cancel ended the handler's waits
+  early. So **a handler that's cut short must fail to keep its event,** as in
+  `if tasks.sleep(10ms) is not :woke { fail Interrupted {} }`.
 - A read fails with `NotSubscribed` if its identifier doesn't work, or is given up during the call.
 - A read moves past an event only once it has its copy. If a memory limit stops the task before
   then, the event stays unread.
@@ -264,6 +269,7 @@ closures in this package. They're about calls that return, and rely on the stand
 - Tasks can share a ring, while they publish, read, join and leave.
 - A read that's stopped by its memory limit has taken nothing (tests/stopped_reads.tests, and
   test/stopped_reads.sh in a built program).
+- A waiting drain starts no delivery once its task is canceled (tests/canceled_drains.tests).
 - Every wait is woken when it can go ahead, the ring is closed or its identifier is given up. One
   that times out, is canceled or finds the ring closed has taken and added nothing. Publishers go in
   order, each delivery goes to one task, and the end comes last. The tests in tests/waiting_*.tests

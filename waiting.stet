@@ -109,12 +109,16 @@ pub fn drain<T: Owned, E>(
   max_events: Count = Int.max_value(),
 ) fails NotSubscribed | E {
   if take ring.try_borrow(subscriber) is :done(some(loan)) {
-    _ = drain_from(ring, subscriber, loan, visit, max_events)
+    _ = drain_from(ring, subscriber, loan, visit, max_events, should_stop: () => false)
   }
 }
 
 // Waits until the subscriber has a delivery, and then does what `drain` does. Returns how many
 // events `visit` was given. The time limit is only for the wait.
+//
+// Once the task is canceled or past its deadline, this starts no further delivery. If it has given
+// any it still succeeds, and the next call reports the cancel. An event is received whenever its
+// handler returns, so a handler that's cut short must fail to keep its event.
 pub fn wait_to_drain<T: Owned, E>(
   ring: port SharedRing<T>,
   subscriber: Subscriber<T>,
@@ -123,21 +127,26 @@ pub fn wait_to_drain<T: Owned, E>(
   timeout: Duration = forever,
 ) -> ReadOutcome<Count> fails NotSubscribed | E uses tasks {
   match take wait_to_read(ring, subscriber, timeout, () => ring.try_borrow(subscriber)) {
-    :ok(loan) => :ok(drain_from(ring, subscriber, loan, visit, max_events))
+    :ok(loan) => if gives_up(ring, subscriber, tasks.is_canceled) {
+      :canceled
+    } else {
+      :ok(drain_from(ring, subscriber, loan, visit, max_events, should_stop: tasks.is_canceled))
+    }
     :end => :end
     :timed_out => :timed_out
     :canceled => :canceled
   }
 }
 
-// Lends `visit` the first loan and those after it, and returns how many there were. It stops at the
-// number of events that were waiting at first, so that a busy publisher can't keep it going.
+// Lends `visit` the first loan and those after it, and returns how many events it gave. It stops at
+// the number that were waiting at first, so that a busy publisher can't keep it going.
 fn drain_from<T: Owned, E>(
   ring: port SharedRing<T>,
   subscriber: Subscriber<T>,
   take first: Loan<T>,
   visit: fn(Delivery<read T>) fails E,
   max_events: Count,
+  should_stop: fn() -> Bool,
 ) -> Count fails NotSubscribed | E {
   goal = min(max_events, first.waiting)
   if goal == 0 {
@@ -145,26 +154,30 @@ fn drain_from<T: Owned, E>(
     return 0
   }
 
-  lend(ring, subscriber, first, visit)
+  if not lend(ring, subscriber, first, visit, should_stop) { return 0 }
   for event_count in 1..goal {
     :done(some(loan)) = ring.try_borrow(subscriber) else return event_count
-    lend(ring, subscriber, loan, visit)
+    if gives_up(ring, subscriber, should_stop) { return event_count }
+    if not lend(ring, subscriber, loan, visit, should_stop) { return event_count }
   }
 
   goal
 }
 
-// Gives `visit` a loan's deliveries, moves past each that it accepts, and ends the loan.
+// Gives `visit` a loan's deliveries, moves past each that it accepts, and ends the loan. Returns
+// false if it stopped between the gap and the event.
 fn lend<T: Owned, E>(
   ring: port SharedRing<T>,
   subscriber: Subscriber<T>,
   take loan: Loan<T>,
   visit: fn(Delivery<read T>) fails E,
-) fails NotSubscribed | E {
+  should_stop: fn() -> Bool,
+) -> Bool fails NotSubscribed | E {
   {
     if loan.gap > 0 {
       visit(:missed(loan.gap))
       ring.accept_gap(subscriber)
+      if gives_up(ring, subscriber, should_stop) { return false }
     }
 
     visit(:event(loan.event.value))
@@ -174,6 +187,19 @@ fn lend<T: Owned, E>(
   }
 
   ring.accept_event(subscriber)
+  true
+}
+
+// Ends the loan if the drain should stop. This comes just before each delivery, after any call of
+// the ring, since a deadline can pass while that waits for its lock.
+fn gives_up<T: Owned>(
+  ring: port SharedRing<T>,
+  subscriber: Subscriber<T>,
+  should_stop: fn() -> Bool,
+) -> Bool {
+  if not should_stop() { return false }
+  ring.end_loan(subscriber)
+  true
 }
 
 // Waits for `try_read` to get something, or to report the end with a none.

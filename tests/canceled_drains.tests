@@ -102,3 +102,17 @@ fn handle(edit lent: List<Text>, delivery: Delivery<read Int>) {
   lent.push("{delivery}")
   _ = tasks.sleep(10ms)
 }
+
+// This wouldn't compile if a read that doesn't wait asked about its task.
+fn skip_orders(worker: Subscriber<Int>) uses Orders {
+  _ = receive(Orders, worker)
+  drain(Orders, worker, _ => {})
+}
+
+test "reads that don't wait need no port but the ring" {
+  with Orders = new_ring<Int>(2, :refuse) {
+    worker = subscribe_and_publish(2)
+    skip_orders(worker)
+    expect Orders.position_of(worker) == 2
+  }
+}
