@@ -1,0 +1,36 @@
+// Tests of whose turn it is to publish. The numbered cases are from the ticket on five faults.
+import broadcast { SharedRing, receive, wait_to_publish }
+import cores
+import tasks
+import ./helpers { after, new_ring }
+
+locked port Events = SharedRing<Text>
+
+test "case 5: a publish with a limit of zero holds up nobody on another core" {
+  with Events = SharedRing<Text>.new(1, :refuse) {
+    reader = Events.subscribe(:next)
+    Events.publish("a")
+    simulate(only: [], () => cores.each(2, core => if core == 0 {
+      expect wait_to_publish(Events, "b", 0s) is :published | :timed_out("b")
+    } else {
+      _ = Events.unsubscribe(reader)
+      expect wait_to_publish(Events, "c", 0s) == :published
+    }))
+  }
+}
+
+test "case 6: a later publish doesn't take the room that a waiting one needs" {
+  with Events = new_ring<Text>(1, :refuse) {
+    reader = Events.subscribe(:next)
+    Events.publish("a")
+    (b, _) = tasks.all(
+      () => wait_to_publish(Events, "b"),
+      () => after(10ms, () => {
+        expect receive(Events, reader) == :event("a")
+        expect wait_to_publish(Events, "c", 0s) == :timed_out("c")
+      }),
+    )
+
+    expect b == :published and receive(Events, reader) == :event("b") and Events.published() == 2
+  }
+}
