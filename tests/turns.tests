@@ -34,3 +34,32 @@ test "case 6: a later publish doesn't take the room that a waiting one needs" {
     expect b == :published and receive(Events, reader) == :event("b") and Events.published() == 2
   }
 }
+
+type Few = Int where 1 <= it <= 3
+type NoPatience = Int where -1 <= it <= 0
+
+// The reader's position only grows, so if the ring was full during a call, it has at least a
+// ringful beyond where the reader was before that call.
+test "with nobody waiting, a publish times out only if the ring is full" (
+  capacity: Few,
+  core_count: Few,
+  tries: Few,
+  limit_ms: NoPatience,
+) {
+  with Events = SharedRing<Text>.new(capacity, :refuse) {
+    reader = Events.subscribe(:next)
+    for _ in 0..capacity { Events.publish("old") }
+    simulate(
+      only: [],
+      () => cores.each(
+        core_count + 1,
+        core => for _ in 0..tries {
+          if core == 0 { _ = receive(Events, reader) }
+          position = Events.position_of(reader) else panic("nobody leaves")
+          outcome = wait_to_publish(Events, "new", 1ms * limit_ms)
+          expect outcome == :published or Events.published() >= position + capacity
+        },
+      ),
+    )
+  }
+}
