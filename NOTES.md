@@ -90,7 +90,7 @@
   which is 0 if it gave only a gap. A drain that doesn't wait takes no notice of a cancel.
 - A drain doesn't let other tasks run between deliveries. So a cancel from another task reaches it
   only when its handler waits, though it always notices a deadline.
-- A wait with a time limit of zero or less tries once.
+- A call with a time limit of zero or less tries once. It isn't waiting, so it holds nobody up.
 - A task that's already canceled takes no delivery and adds no event by a waiting call, even if it
   wouldn't have to wait. It's still told of the end, a closed ring or an identifier that doesn't
   work.

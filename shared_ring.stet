@@ -275,24 +275,35 @@ internal data Ticket { place: Place, key: tasks.Notify }
 
 // The answer to one try at a waiting publish. A caller that's blocked is in line until a later try
 // ends otherwise, or it calls `leave_line`.
-internal type Offer<T> = published | closed(T) | blocked(T, Ticket, Cue)
+internal type Offer<T> = published | closed(T) | full(T) | blocked(T, Ticket, Cue)
 
-// Publishes if there's room and nobody is ahead in line. The first try has no ticket.
-internal fn SharedRing.try_publish(edit self, take event: T, ticket: Ticket?) -> Offer<T>
-    uses tasks {
+// Publishes if there's room and nobody is ahead in line. The first try has no ticket, and gets in
+// line only if the caller will wait.
+internal fn SharedRing.try_publish(
+  edit self,
+  take event: T,
+  ticket: Ticket?,
+  will_wait: Bool,
+) -> Offer<T> uses tasks {
   claim (result is :closed(_)) == old @ring.is_closed
   claim match result {
     :published => @ring.published == old @ring.published + 1
       and identical(@ring.history[old @ring.published].event.value, old event)
-    :closed(back) | :blocked(back, _, _) =>
+    :closed(back) | :full(back) | :blocked(back, _, _) =>
       identical(@ring, old @ring) and identical(back, old event)
   }
 
   if @ring.is_closed { return :closed(event) }
 
   if not @line.is_empty() or not @ring.can_publish() {
+    if not will_wait and not @ring.can_publish() { return :full(event) }
     own = ticket else @join_line()
     if @line.unit_ahead(own.place) is some(unit) {
+      if not will_wait {
+        @leave_line(own)
+        return :full(event)
+      }
+
       return :blocked(event, own, :key_or_end(own.key, unit))
     }
 

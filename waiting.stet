@@ -27,11 +27,12 @@ pub fn wait_to_publish<T: Owned>(
 ) -> PublishOutcome<T> uses tasks {
   var unpublished: T? = some(event)
   var ticket: Ticket? = none
+  will_wait = timeout > 0s
   answer = keep_trying(timeout, () => {
     offered = unpublished.take() else panic("a blocked try gives its event back")
-    match take ring.try_publish(offered, ticket) {
+    match take ring.try_publish(offered, ticket, will_wait) {
       :published => :done(())
-      :closed(refused) => {
+      :closed(refused) | :full(refused) => {
         unpublished = some(refused)
         :done(())
       }
