@@ -1,0 +1,91 @@
+// Publishes from real cores that have other work, which a test can't do, since simulated cores are
+// all busy together. The cases are from the ticket on five faults. test/busy_cores.sh runs it.
+import broadcast { SharedRing, Subscriber, wait_to_publish, wait_to_receive }
+import cores
+import tasks
+
+locked port Orders = SharedRing<Int>
+
+const tasks_per_core = 4
+const orders_per_task = 25_000
+const order_count = 2 * tasks_per_core * orders_per_task
+
+fn compute_for(time: Duration) {
+  start = Clock.monotonic()
+  while Clock.monotonic() - start < time {}
+}
+
+fn publish_beside_other_work(first_sender: Int) {
+  tasks.cancel_when(
+    () => tasks.each_index(
+      tasks_per_core,
+      task => for number in 0..orders_per_task {
+        order = (first_sender + task) * orders_per_task + number
+        if wait_to_publish(Orders, order) is not :published { break }
+      },
+    ),
+    () => while tasks.yield_now() { compute_for(1ms) },
+  )
+}
+
+fn read_all(reader: Subscriber<Int>) {
+  var next_numbers = [0; 2 * tasks_per_core]
+  for _ in 0..order_count {
+    :ok(:event(order)) = wait_to_receive(Orders, reader) else return
+    edit next = next_numbers[order / orders_per_task]
+    if order % orders_per_task != next { panic("a task's orders were out of order") }
+    next += 1
+  }
+}
+
+// The ring is full for 20 ms, and then its subscriber leaves, or reads as fast as it can.
+fn passes_case_2(does_stay: Bool) -> Bool {
+  with Orders = SharedRing<Int>.new(1024, :refuse) {
+    reader = Orders.subscribe(:next)
+    start = Clock.monotonic()
+    tasks.limit_waits(5s, () => cores.each(3, core => if core > 0 {
+      publish_beside_other_work((core - 1) * tasks_per_core)
+    } else {
+      _ = tasks.sleep(20ms)
+      if does_stay { read_all(reader) } else { _ = Orders.unsubscribe(reader) }
+    }))
+
+    Console.print("case 2: {Orders.published()} were published in {Clock.monotonic() - start}")
+    Orders.published() == order_count
+      and (not does_stay or Orders.progress(reader)?.received == order_count)
+  }
+}
+
+// The first publisher's core is busy when the subscriber leaves.
+fn passes_case_4() -> Bool {
+  with Orders = SharedRing<Int>.new(1, :refuse) {
+    reader = Orders.subscribe(:next)
+    Orders.publish(1)
+    cores.each(3, core => match core {
+      0 => _ = tasks.all(
+        () => wait_to_publish(Orders, 2),
+        () => {
+          _ = tasks.sleep(10ms)
+          compute_for(2s)
+        },
+      )
+      1 => {
+        _ = tasks.sleep(40ms)
+        _ = Orders.unsubscribe(reader)
+      }
+      else => {
+        _ = tasks.sleep(60ms)
+        start = Clock.monotonic()
+        outcome = wait_to_publish(Orders, 3, 1s)
+        Console.print("case 4: {outcome} after {Clock.monotonic() - start}")
+      }
+    })
+
+    Orders.published() == 3
+  }
+}
+
+fn main() -> u8 {
+  passes = [passes_case_2(false), passes_case_2(true), passes_case_4()]
+  if passes.has(false) { 1 } else { 0 }
+}
