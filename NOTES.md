@@ -34,6 +34,8 @@
 14. A refused join changes nothing.
 15. A read that's stopped by its memory limit has taken no delivery.
 16. A waiting drain starts no delivery once its task is canceled or past its deadline.
+17. A waiting publish is never held up or timed out while there's room for it and for everyone
+    waiting ahead of it, and never takes room that one of them needs.
 
 ## Other rules
 - "Unread" means unread by a current subscriber. With no subscribers, a refusing ring accepts
@@ -70,8 +72,12 @@
 - A subscriber reaches the end once the ring is closed and it has had every delivery. The end is in
   no count, and every waiting read reports it at once from then on.
 - A shared ring needn't take events that have a `cleanup`, and a program that tries doesn't compile.
-- Waiting publishers go in the order in which they began to wait, and one that gives up holds nobody
-  up. A publish that doesn't wait is accepted whenever there's room, even ahead of them.
+- Room goes first to the publishers that have waited longest, and one that gives up holds nobody up.
+  If there's room for several, their events may land in any order. With no subscribers, there's room
+  for all.
+- A publish that doesn't wait is accepted whenever there's room, even ahead of waiting ones. If it
+  or a join takes room that they were given, the latest of them lose theirs, and keep their places.
+- A waiting publisher whose core is busy keeps its room until it next runs, even if its time is up.
 - If several tasks wait with one identifier, each delivery goes to just one of them.
 - A wait whose identifier doesn't work, or is given up meanwhile, fails as not subscribed.
 - While one task's handler runs, no other task reads with that identifier, since the delivery stays

@@ -166,7 +166,7 @@ The port has `publish`, `can_publish`, `close`, `subscribe`, `subscribe_at`, `un
 
 | Call | What it does |
 |-|-|
-| `wait_to_publish(port, event, timeout)` | Waits for room, behind any publishers that are already waiting. Returns `:published`, or gives the event back in `:closed`, `:timed_out` or `:canceled`. |
+| `wait_to_publish(port, event, timeout)` | Waits until there's room for the event, and for every publisher that's waiting ahead of it. Returns `:published`, or gives the event back in `:closed`, `:timed_out` or `:canceled`. |
 | `wait_to_receive(port, subscriber, timeout)` | Waits for one delivery, and copies its event. Returns `:ok(delivery)`, `:end`, `:timed_out` or `:canceled`. |
 | `wait_to_drain(port, subscriber, visit, max_events, timeout)` | Waits for a delivery, and then drains. Returns `:ok(event_count)`, `:end`, `:timed_out` or `:canceled`. |
 | `receive(port, subscriber)`, `drain(port, subscriber, visit, max_events)` | Read as a `Ring` does, without waiting. |
@@ -181,6 +181,9 @@ The port has `publish`, `can_publish`, `close`, `subscribe`, `subscribe_at`, `un
 - A read fails with `NotSubscribed` if its identifier doesn't work, or is given up during the call.
 - A read moves past an event only once it has its copy. If a memory limit stops the task before
   then, the event stays unread.
+- Room goes first to the publishers that have waited longest. Where there's room for several, none
+  waits for another, so their events may land in any order. One task's events stay in order. A call
+  with a limit of zero or less holds nobody up, and `publish` takes any room that it finds.
 - Another task may fill the ring after `can_publish` has said yes, and `publish` drops a refused
   event. To keep it, use `wait_to_publish`, with a limit of zero if you don't want to wait.
 - A handler may wait and use the ring, and holds up no other subscriber's reads. But nobody else
@@ -201,7 +204,7 @@ has read it.
 A `SharedRing` also allocates a block for each event, and publishing and receiving one without
 waiting takes about 55 ns behind a locked port. 100,000 orders pass through a ring of 64 by waiting
 in about 12 ms on one core, and 75 ms between two (bench/waiting.stet). New room wakes only the
-first publisher in line, and a new event wakes every task that's waiting for one.
+publishers that it's for, and a new event wakes every task that's waiting for one.
 
 ## What's proved
 Of a `Ring`:
@@ -243,6 +246,11 @@ Much less is proved of a `SharedRing`, though it keeps its events in a `Ring`:
   that the ring has recorded for it.
 - Each time `wait_to_publish` tries, it either adds its event once, or adds nothing and keeps the
   event. It finds the ring closed exactly when it is.
+- After every call, there's room for all the waiting publishers that have been given some, and no
+  other is in line unless that's all the room there is. A try is turned away only in that case. A
+  new call that publishes leaves room for everyone in line, and a try that won't wait makes the line
+  no longer. These count publishers. Which ones get the room, waking them and noticing that one was
+  stopped are only tested.
 - Each time a read tries, it finds the end exactly when the ring is closed and the subscriber is
   past every event. Looking for a delivery moves no subscriber, unless it finds a gap.
 - When a read hands in its copy of an event, either the subscriber was at that event and moves just
@@ -271,10 +279,13 @@ closures in this package. They're about calls that return, and rely on the stand
   test/stopped_reads.sh in a built program).
 - A waiting drain starts no delivery once its task is canceled (tests/canceled_drains.tests).
 - Every wait is woken when it can go ahead, the ring is closed or its identifier is given up. One
-  that times out, is canceled or finds the ring closed has taken and added nothing. Publishers go in
-  order, each delivery goes to one task, and the end comes last. The tests in tests/waiting_*.tests
+  that times out, is canceled or finds the ring closed has taken and added nothing. Each delivery
+  goes to one task, and the end comes last. The tests in tests/waiting_*.tests
   try many orders of tasks and cores, handlers that fail, and tasks that a panic stops.
   test/waiting.sh runs pipelines on real cores, and 10,000 readers and 20,000 publishers on one.
+- Room goes to the publishers that have waited longest, and is passed on if one gives up or is
+  stopped (tests/turns*.tests). A busy core holds up nobody that there's room for
+  (test/busy_cores.sh, on real cores).
 - A new program can be released with just the one grant: the examples above (test/readme.sh), one
   for each call (test/each_call.sh and test/each_shared_call.sh), and one that rests claims of its
   own on the ring's (test/claims.sh).

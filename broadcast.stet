@@ -10,7 +10,7 @@ part shared_ring, waiting
 
 import idmap { Id, IdMap }
 import tasks
-import ./line { Line, Place }
+import ./line { Line, Ticket }
 
 pub type Capacity = Size where it >= 1
 
@@ -184,6 +184,17 @@ pub fn Ring.can_publish(self) -> Bool {
 
   not @is_closed
     and (@when_full == :overwrite or @slots.size < @capacity or @slots[0].cursor_count == 0)
+}
+
+// Whether there's room for one more event after `count` others. The caller knows that those fit, so
+// this only has to look at the event that the last would displace.
+fn Ring.has_room_after(self, count: Size) -> Bool {
+  proved require @has_room_for(count)
+  claim result == @has_room_for(count + 1)
+
+  index = count - (@capacity - @slots.size)
+  if @when_full == :overwrite or index < 0 or index > @slots.size { return true }
+  (if index == @slots.size { @caught_up_count } else { @slots[index].cursor_count }) == 0
 }
 
 // Adds an event. If the ring is full, it takes the place of the oldest, or is refused.
@@ -500,6 +511,12 @@ spec fn Ring.place(self, subscriber: Subscriber<T>) -> Cursor? {
 // Whether some subscriber has as many events left to read as the ring can hold.
 pub spec fn Ring.has_unread_ringful(self) -> Bool {
   any cursor in @cursors.values { @published - cursor.next >= @capacity }
+}
+
+// Whether an open ring would accept this many events in a row, with no reads between them.
+spec fn Ring.has_room_for(self, count: Int) -> Bool {
+  @when_full == :overwrite
+    or every cursor in @cursors.values { @published + count - cursor.next <= @capacity }
 }
 
 // Whether the events, the settings and all the other subscribers are as they were before.

@@ -11,12 +11,16 @@ pub unique port type SharedRing<T: Owned> {
   // Readers that have caught up wait on this for an event or the end. They wait on their
   // identifier's key too, so that news for one subscriber doesn't wake all the others.
   news: tasks.Notify,
-  line: Line = Line.new(),
+  line: Line,
   // The subscribers whose next event is lent to a handler, or to a read that's copying it. While a
   // handler runs, nobody else reads with its identifier, since the delivery has to stay next in
   // line if the handler fails.
   borrowers: Map<Id<Cursor>, Borrower<T>> = Map(),
 }
+  // There's room for every admitted publisher, and nobody is left in the queue if there's more.
+  claim @ring.has_room_for(@line.admitted_count())
+  claim @line.queued_count() == 0 or not @ring.has_room_for(@line.admitted_count() + 1)
+
   // A lent event is its subscriber's next, apart from a gap of events that were overwritten.
   claim every id, borrower in @borrowers {
     @ring.cursors.get(id) is some(cursor)
@@ -34,7 +38,7 @@ type Purpose<T: Owned> = handler | copying(Frozen<T>)
 
 // Makes an empty ring.
 pub fn SharedRing.new(capacity: Capacity, when_full: WhenFull) -> SharedRing<T> uses tasks {
-  SharedRing { ring: Ring.new(capacity, when_full), news: tasks.Notify.new() }
+  SharedRing { ring: Ring.new(capacity, when_full), news: tasks.Notify.new(), line: Line.new() }
 }
 
 // Each pub method does what Ring's method or field of the same name does.
@@ -57,7 +61,10 @@ pub fn SharedRing.publish(edit self, take event: T) fails Closed | Full uses tas
   claim fails == not (old self).can_publish() and (fails Closed) == (old self).is_closed()
   claim if fails { identical(self, old self) }
 
+  admitted = @line.admitted_count()
+  takes_their_room = admitted > 0 and not @ring.has_room_after(admitted)
   @ring.publish(Frozen.of(event))
+  if takes_their_room { @line.limit_admitted(admitted - 1) }
   @news.wake_all()
 }
 
@@ -68,7 +75,9 @@ pub fn SharedRing.close(edit self) uses tasks {
 }
 
 pub fn SharedRing.subscribe(edit self, start: Start) -> Subscriber<T> uses tasks {
-  @ring.subscribe(start).recast()
+  subscriber = @ring.subscribe(start)
+  take_back_room(edit @line, @ring, subscriber)
+  subscriber.recast()
 }
 
 pub fn SharedRing.subscribe_at(edit self, position: Int) -> Subscriber<T>
@@ -78,7 +87,9 @@ pub fn SharedRing.subscribe_at(edit self, position: Int) -> Subscriber<T>
     == (@when_full() == :refuse and 0 <= position < @published() - @capacity())
   claim if fails { identical(self, old self) } else { @position(result) == position }
 
-  @ring.subscribe_at(position).recast()
+  subscriber = @ring.subscribe_at(position)
+  take_back_room(edit @line, @ring, subscriber)
+  subscriber.recast()
 }
 
 pub fn SharedRing.unsubscribe(edit self, subscriber: Subscriber<T>) -> Progress? uses tasks {
@@ -86,7 +97,7 @@ pub fn SharedRing.unsubscribe(edit self, subscriber: Subscriber<T>) -> Progress?
   @ring.unsubscribe(subscriber.recast())
   @borrowers.swap_remove(subscriber.id)
   subscriber.key.wake_all()
-  @offer_room()
+  offer_room(edit @line, @ring)
   progress
 }
 
@@ -190,7 +201,7 @@ internal fn SharedRing.accept_copy(edit self, subscriber: Subscriber<T>, positio
 
   if not is_held { return false }
   @ring.pass_event(subscriber.recast())
-  @offer_room()
+  offer_room(edit @line, @ring)
   true
 }
 
@@ -242,7 +253,7 @@ internal fn SharedRing.accept_event(edit self, subscriber: Subscriber<T>) fails 
   if not @borrowers.has(subscriber.id) { panic("only a borrower accepts an event") }
   @end_loan(subscriber)
   @ring.pass_event(subscriber.recast())
-  @offer_room()
+  offer_room(edit @line, @ring)
 }
 
 // Lets other tasks read with this identifier again.
@@ -270,15 +281,12 @@ fn SharedRing.cue_to_read(edit self, subscriber: Subscriber<T>) -> Cue? {
   }
 }
 
-// A waiting publisher's place in line, and the key that it's woken on.
-internal data Ticket { place: Place, key: tasks.Notify }
-
 // The answer to one try at a waiting publish. A caller that's blocked is in line until a later try
-// ends otherwise, or it calls `leave_line`.
+// publishes, or it calls `leave_line`.
 internal type Offer<T> = published | closed(T) | full(T) | blocked(T, Ticket, Cue)
 
-// Publishes if there's room and nobody is ahead in line. The first try has no ticket, and gets in
-// line only if the caller will wait.
+// Publishes if there's room for this event and for everyone ahead in line. The first try has no
+// ticket, and gets in line only if the caller will wait.
 internal fn SharedRing.try_publish(
   edit self,
   take event: T,
@@ -293,40 +301,69 @@ internal fn SharedRing.try_publish(
       identical(@ring, old @ring) and identical(back, old event)
   }
 
-  if @ring.is_closed { return :closed(event) }
-
-  if not @line.is_empty() or not @ring.can_publish() {
-    if not will_wait and not @ring.can_publish() { return :full(event) }
-    own = ticket else @join_line()
-    if @line.unit_ahead(own.place) is some(unit) {
-      if not will_wait {
-        @leave_line(own)
-        return :full(event)
-      }
-
-      return :blocked(event, own, :key_or_end(own.key, unit))
-    }
-
-    if not @ring.can_publish() { return :blocked(event, own, :key(own.key)) }
-    @leave_line(own)
+  // A try is turned away only if all the room is set aside for others. A newcomer that publishes
+  // leaves room for everyone in line, and one that won't wait never gets in line.
+  claim if result is :full(_) | :blocked(_, _, _) {
+    not @ring.has_room_for(@line.admitted_count() + 1)
   }
 
-  @publish(event) catch _ { panic("the ring had room") }
+  claim if result is :published and ticket is none { @ring.has_room_for(@line.size()) }
+  claim if not will_wait { @line.size() <= old @line.size() }
+
+  if @ring.is_closed { return :closed(event) }
+
+  // This may be the publisher that was woken because another was stopped.
+  offer_room(edit @line, @ring)
+
+  is_admitted = ticket is some(held) and @line.is_admitted(held)
+  if not is_admitted and not @ring.has_room_after(@line.admitted_count()) {
+    if not will_wait { return :full(event) }
+    own = ticket else @line.join()
+    return :blocked(event, own, @cue_to_publish(own))
+  }
+
+  if ticket is some(own) { @line.leave(own) }
+  @ring.publish(Frozen.of(event)) catch _ { panic("the ring had room") }
+  @news.wake_all()
   :published
 }
 
-fn SharedRing.join_line(edit self) -> Ticket {
-  key = tasks.Notify.new()
-  Ticket { place: @line.join(key), key }
+// Nobody can get ahead of a publisher that's alone in line, so it needn't watch for stops.
+fn SharedRing.cue_to_publish(self, ticket: Ticket) -> Cue {
+  if @line.size() == 1 { :key(ticket.key) } else { :either_key(ticket.key, @line.stopped) }
 }
 
 internal fn SharedRing.leave_line(edit self, ticket: Ticket) uses tasks {
-  @line.leave(ticket.place)
+  @line.leave(ticket)
+  offer_room(edit @line, @ring)
 }
 
-// Every call that takes a cursor off an event ends with this.
-fn SharedRing.offer_room(edit self) {
-  if not @line.is_empty() and @ring.can_publish() { @line.wake_first() }
+// Admits as many waiting publishers as there's room for. Every call that may free room does this.
+fn offer_room<T: Owned>(edit line: Line, ring: Ring<T>) {
+  proved require ring.has_room_for(line.admitted_count())
+  claim ring.has_room_for(line.admitted_count())
+  claim line.queued_count() == 0 or not ring.has_room_for(line.admitted_count() + 1)
+  claim line.size() <= (old line).size()
+
+  line.drop_stopped()
+  queued = line.queued_count()
+  for done in 0..queued {
+    invariant ring.has_room_for(line.admitted_count()) and line.queued_count() == queued - done
+    invariant line.size() <= (old line).size()
+
+    if not ring.has_room_after(line.admitted_count()) { break }
+    line.admit_next()
+  }
+}
+
+// A new subscriber protects the events from its start, which may leave too little room for the
+// publishers that were admitted.
+fn take_back_room<T: Owned>(edit line: Line, ring: Ring<T>, subscriber: Subscriber<T>) {
+  proved require ring.position(subscriber) is not none
+
+  if ring.when_full == :overwrite { return }
+  unread = ring.published - ring.cursors.at(subscriber.id).next
+  line.limit_admitted(ring.capacity - unread)
 }
 
 // The same identifier, as the ring inside a SharedRing knows it, or the other way around.

@@ -19,7 +19,8 @@ internal type Cue =
   | either_key(tasks.Notify, tasks.Notify)
   | key_or_end(tasks.Notify, tasks.UnitId)
 
-// Waits for room, behind any publishers that are already waiting, and then adds the event.
+// Waits until there's room for the event and for every publisher that's waiting ahead of it, and
+// then adds it.
 pub fn wait_to_publish<T: Owned>(
   ring: port SharedRing<T>,
   take event: T,
@@ -28,7 +29,7 @@ pub fn wait_to_publish<T: Owned>(
   var unpublished: T? = some(event)
   var ticket: Ticket? = none
   will_wait = timeout > 0s
-  answer = keep_trying(timeout, () => {
+  _ = keep_trying(timeout, () => {
     offered = unpublished.take() else panic("a blocked try gives its event back")
     match take ring.try_publish(offered, ticket, will_wait) {
       :published => :done(())
@@ -44,7 +45,7 @@ pub fn wait_to_publish<T: Owned>(
     }
   })
 
-  if answer is none and ticket is some(own) { ring.leave_line(own) }
+  if unpublished is not none and ticket is some(own) { ring.leave_line(own) }
 
   // Without this, a publisher that always finds room would never let others run. It can't come
   // first, or a later publisher could get in line while this one was paused.

@@ -1,6 +1,6 @@
 // Publishes from real cores that have other work, which a test can't do, since simulated cores are
 // all busy together. The cases are from the ticket on five faults. test/busy_cores.sh runs it.
-import broadcast { SharedRing, Subscriber, wait_to_publish, wait_to_receive }
+import broadcast { SharedRing, Subscriber, drain, wait_to_publish, wait_to_receive }
 import cores
 import tasks
 
@@ -56,19 +56,24 @@ fn passes_case_2(does_stay: Bool) -> Bool {
   }
 }
 
+// From 10 ms into the wait, its core computes for 2 s without a pause.
+fn publish_on_busy_core(order: Int) {
+  _ = tasks.all(
+    () => wait_to_publish(Orders, order),
+    () => {
+      _ = tasks.sleep(10ms)
+      compute_for(2s)
+    },
+  )
+}
+
 // The first publisher's core is busy when the subscriber leaves.
 fn passes_case_4() -> Bool {
   with Orders = SharedRing<Int>.new(1, :refuse) {
     reader = Orders.subscribe(:next)
     Orders.publish(1)
     cores.each(3, core => match core {
-      0 => _ = tasks.all(
-        () => wait_to_publish(Orders, 2),
-        () => {
-          _ = tasks.sleep(10ms)
-          compute_for(2s)
-        },
-      )
+      0 => publish_on_busy_core(2)
       1 => {
         _ = tasks.sleep(40ms)
         _ = Orders.unsubscribe(reader)
@@ -85,7 +90,35 @@ fn passes_case_4() -> Bool {
   }
 }
 
+// Two publishers are stopped just as they get the room. The next in line is on a busy core, and the
+// one after that mustn't have to wait for it.
+fn passes_room_on() -> Bool {
+  with Orders = SharedRing<Int>.new(2, :refuse) {
+    reader = Orders.subscribe(:next)
+    for order in [1, 2] { Orders.publish(order) }
+    cores.each(3, core => match core {
+      0 => tasks.isolated(() => tasks.each_index(3, task => if task < 2 {
+        _ = wait_to_publish(Orders, -1)
+      } else {
+        _ = tasks.sleep(80ms)
+        drain(Orders, reader, _ => {}, 2)
+        panic("this unit is stopped on purpose")
+      })) catch _ {}
+      1 => {
+        _ = tasks.sleep(20ms)
+        publish_on_busy_core(3)
+      }
+      else => {
+        _ = tasks.sleep(40ms)
+        Console.print("after a stop: {wait_to_publish(Orders, 4, 1s)}")
+      }
+    })
+
+    Orders.published() == 4
+  }
+}
+
 fn main() -> u8 {
-  passes = [passes_case_2(false), passes_case_2(true), passes_case_4()]
+  passes = [passes_case_2(false), passes_case_2(true), passes_case_4(), passes_room_on()]
   if passes.has(false) { 1 } else { 0 }
 }

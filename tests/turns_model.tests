@@ -130,3 +130,12 @@ test "a publisher goes ahead exactly when there's room for it and for everyone a
 ) {
   run_steps(capacity, steps)
 }
+
+// Drawn steps seldom give room to a publisher and then take it away, so these are written out.
+test "room goes to the next in line when a publisher loses it or doesn't use it" {
+  read = Step.read(0, each(0, 1))
+  loss: Step = each(Step.stop(0), Step.stop(1), Step.cancel(0), Step.publish, Step.join(3))
+  steps: List<Step> = if loss is :stop(_) | :cancel(_) { [loss, read] } else { [read, loss] }
+
+  run_steps(3, [Step.begin_waits(3)] + steps + [:try_once, :pause, :read(0, 2), :try_once])
+}
