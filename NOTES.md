@@ -1,12 +1,7 @@
 # Notes
 
 ## Open questions
-- **Should leaving wait for a running handler?** It doesn't, as with `unsubscribe`. The lent event
-  isn't received yet, so the position is that event's, and the handler's call fails as not
-  subscribed. A subscriber that resumes is lent it again, as after any failed call, even if the
-  handler had finished its work. So rule 13 covers only events that were received. A later position
-  would skip the event if the handler failed. Only waiting, or refusing to leave, would avoid both,
-  and a handler that left would wait for itself.
+None.
 
 ## Rules that must always hold
 1. I get events in the order they were published, and never the same one twice.
@@ -29,8 +24,8 @@
     event.
 12. I'm told of the end only after every event since my starting point has been given to me or
     reported as missed.
-13. If I leave and resume from the position that I was given, I get no event twice, and none is
-    skipped without my being told.
+13. If I leave and resume from the position that I was given, no event that I received comes again,
+    and none is skipped without my being told.
 14. A refused join changes nothing.
 15. A read that's stopped by its memory limit has taken no delivery.
 16. A waiting drain starts no delivery once its task is canceled or past its deadline.
@@ -88,8 +83,9 @@
   a limit, the event is unread.
 - If another core overwrites an event while a read is copying it, the read reports a gap. But if
   the reader was a whole ringful behind, the event is treated as lent, and the read gets it.
-- If an identifier is given up while its handler runs, the final counts have that event as waiting,
-  the position isn't past it, and the call fails as not subscribed once the handler returns.
+- Leaving doesn't wait for a running handler. The final counts have the lent event as waiting, the
+  position isn't past it, and the call fails as not subscribed once the handler returns. The event
+  wasn't received, so it's lent again after resuming, even if the handler had finished its work.
 - A shared ring's drain gives at most as many events as were waiting when it began, and may report
   a new gap before any of them. Its own time limit ends only the wait before it.
 - A waiting drain that's canceled after a delivery succeeds with the number of events that it gave,

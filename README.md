@@ -92,9 +92,9 @@ fn main() {
   came from another ring.
 - Don't work a position out from `progress`, whose `missed` can include an unreported gap.
 - On a `SharedRing`, take the position from `leave`, since another task could read between
-  `position_of` and `unsubscribe`. Leave from the task that reads, or after it has stopped. If you
-  leave while a handler runs, its call fails with `NotSubscribed` and its delivery isn't received,
-  so a subscriber that resumes is lent that again.
+  `position_of` and `unsubscribe`. Leave between reads, or after the reader has stopped. Leaving
+  doesn't wait for a running handler, whose call then fails with `NotSubscribed`. Its delivery isn't
+  received, so a subscriber that resumes is lent that again.
 
 ## Waiting
 Make a `shared port` from a `SharedRing`, or a `locked port` to share it between cores. This is a
@@ -214,8 +214,8 @@ Of a `Ring`:
   published since its start.
 - In a refusing ring, no subscriber misses anything.
 - `position_of` and `leave` give the position just past all that the subscriber was given or told it
-  missed. If the ring lets it resume from there, it gets no event twice and none is skipped without
-  a report, whatever calls were made while it was away.
+  missed. If the ring lets it resume from there, no event that it received comes again and none
+  is skipped without a report, whatever calls were made while it was away.
 - `subscribe_at` is refused exactly when the position is negative or beyond the number published, or
   a refusing ring no longer holds its event. A refused join changes nothing. Otherwise the new
   subscriber starts at that position, and all of this list holds for it.

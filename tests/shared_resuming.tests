@@ -1,7 +1,7 @@
 // Tests of resuming on a shared ring. The numbered cases are from the ticket that asked for it.
 import broadcast {
-  Departure, Full, NoLongerHeld, NotSubscribed, Progress, SharedRing, Subscriber, WhenFull, drain,
-  receive, wait_to_publish, wait_to_receive,
+  Delivery, Departure, Full, NoLongerHeld, NotSubscribed, Progress, SharedRing, Subscriber,
+  WhenFull, drain, receive, wait_to_drain, wait_to_publish, wait_to_receive,
 }
 import tasks
 import ./helpers { after, new_ring }
@@ -119,4 +119,31 @@ test "leaving during a handler gives the lent event's position, and the handler'
     expect receive(Lines, Lines.subscribe_at(1))
       == if is_overwritten { :missed(1) } else { :event("b") }
   }
+}
+
+// This is case 7 of the ticket on five faults.
+test "the order whose handler makes the worker leave is lent again after resuming" {
+  does_wait = each(false, true)
+  with Orders = new_ring<Order>(4, :refuse) {
+    worker = Orders.subscribe(:next)
+    for number in 1..=3 { Orders.publish(Order { number }) }
+    if does_wait {
+      expect wait_to_drain(
+        Orders,
+        worker,
+        delivery => leave_at_2(worker, delivery),
+      ) fails NotSubscribed {}
+    } else {
+      expect drain(Orders, worker, delivery => leave_at_2(worker, delivery)) fails NotSubscribed {}
+    }
+
+    var lent = List<Int>()
+    resumed = Orders.subscribe_at(1)
+    drain(Orders, resumed, delivery => if delivery is :event(order) { lent.push(order.number) })
+    expect lent == [2, 3]
+  }
+}
+
+fn leave_at_2(worker: Subscriber<Order>, delivery: Delivery<read Order>) {
+  if delivery is :event(order) and order.number == 2 { expect Orders.leave(worker)?.position == 1 }
 }
