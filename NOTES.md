@@ -98,3 +98,4 @@ None.
   work.
 - A time-out is only for the call's own limit. The task's deadline is reported as a cancel.
 - A waiting publisher that's stopped by a panic or a limit holds nobody up, and its event is lost.
+  Its place in line is freed later, at the latest when the line has doubled or its turn comes.

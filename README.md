@@ -174,7 +174,8 @@ The port has `publish`, `can_publish`, `close`, `subscribe`, `subscribe_at`, `un
 - `timeout` is optional, and with zero or less the call tries once. A task that's canceled or past
   its deadline gets `:canceled`.
 - Once its task is canceled or past its deadline, `wait_to_drain` starts no further delivery. If it
-  has given any, it returns `:ok(event_count)`, and the next call reports the cancel. `drain` goes on.
+  has given any, it returns `:ok(event_count)`, and the next call reports the cancel. `drain` takes
+  no notice of one.
 - An event is received whenever its handler returns, even if a cancel ended the handler's waits
   early. So **a handler that's cut short must fail to keep its event,** as in
   `if tasks.sleep(10ms) is not :woke { fail Interrupted {} }`.
@@ -202,9 +203,10 @@ which a later subscriber reuses. An event is kept for replay until it's displace
 has read it.
 
 A `SharedRing` also allocates a block for each event, and publishing and receiving one without
-waiting takes about 55 ns behind a locked port. 100,000 orders pass through a ring of 64 by waiting
-in about 12 ms on one core, and 75 ms between two (bench/waiting.stet). New room wakes only the
-publishers that it's for, and a new event wakes every task that's waiting for one.
+waiting takes about 100 ns behind a locked port. 100,000 orders pass through a ring of 64 by waiting
+in about 20 ms on one core, and 75 ms between two (bench/waiting.stet). New room wakes only the
+publishers that it's for, and a new event wakes every task that's waiting for one. Reads on several
+cores that share an identifier may each copy an event that just one of them gets.
 
 ## What's proved
 Of a `Ring`:
@@ -246,11 +248,11 @@ Much less is proved of a `SharedRing`, though it keeps its events in a `Ring`:
   that the ring has recorded for it.
 - Each time `wait_to_publish` tries, it either adds its event once, or adds nothing and keeps the
   event. It finds the ring closed exactly when it is.
-- After every call, there's room for all the waiting publishers that have been given some, and no
-  other is in line unless that's all the room there is. A try is turned away only in that case. A
-  new call that publishes leaves room for everyone in line, and a try that won't wait makes the line
-  no longer. These count publishers. Which ones get the room, waking them and noticing that one was
-  stopped are only tested.
+- After every call, there's room for all the waiting publishers that have been given some, and
+  others are in line only if no room is left over. A try of `wait_to_publish` finds the ring full
+  only if none is left over. A first try that publishes leaves room for everyone in line, and one
+  that won't wait makes the line no longer. All of this is about how many publishers there are.
+  Which ones get the room, waking them and noticing that one was stopped are only tested.
 - Each time a read tries, it finds the end exactly when the ring is closed and the subscriber is
   past every event. Looking for a delivery moves no subscriber, unless it finds a gap.
 - When a read hands in its copy of an event, either the subscriber was at that event and moves just
@@ -280,9 +282,9 @@ closures in this package. They're about calls that return, and rely on the stand
 - A waiting drain starts no delivery once its task is canceled (tests/canceled_drains.tests).
 - Every wait is woken when it can go ahead, the ring is closed or its identifier is given up. One
   that times out, is canceled or finds the ring closed has taken and added nothing. Each delivery
-  goes to one task, and the end comes last. The tests in tests/waiting_*.tests
-  try many orders of tasks and cores, handlers that fail, and tasks that a panic stops.
-  test/waiting.sh runs pipelines on real cores, and 10,000 readers and 20,000 publishers on one.
+  goes to one task, and the end comes last. The tests in tests/waiting_*.tests try many orders of
+  tasks and cores, handlers that fail, and tasks that a panic stops. test/waiting.sh runs pipelines
+  on real cores, and 10,000 readers and 20,000 publishers on one.
 - Room goes to the publishers that have waited longest, and is passed on if one gives up or is
   stopped (tests/turns*.tests). A busy core holds up nobody that there's room for
   (test/busy_cores.sh, on real cores).

@@ -201,6 +201,7 @@ pub fn drain_impatiently(
 
   var attempt = Attempt {}, left = patience
   ring.drain(reader, delivery => {
+    // The subscriber has moved past just what the handler has accepted so far.
     invariant if from is some(start) { ring.position(reader) == start + attempt.handled }
     invariant if before is some(was) { has_received(ring, reader, was, attempt.received) }
 

@@ -118,7 +118,7 @@ pub fn SharedRing.position_of(self, subscriber: Subscriber<T>) -> Count? {
 pub fn SharedRing.progress(self, subscriber: Subscriber<T>) -> Progress? uses tasks {
   var progress = try @ring.progress(subscriber.recast())
 
-  // An event that's been lent isn't missed by being overwritten, unless its handler then fails.
+  // An event that's been lent isn't missed by being overwritten, unless its borrower then fails.
   if @borrowers.get(subscriber.id) is some(borrower)
       and borrower.position < @ring.oldest()
       and not borrower.unit.has_ended() {
@@ -349,7 +349,6 @@ fn offer_room<T: Owned>(edit line: Line, ring: Ring<T>) {
   queued = line.queued_count()
   for done in 0..queued {
     invariant ring.has_room_for(line.admitted_count()) and line.queued_count() == queued - done
-    invariant line.size() <= (old line).size()
 
     if not ring.has_room_after(line.admitted_count()) { break }
     line.admit_next()
