@@ -333,6 +333,29 @@ test "a position passes a gap only once the gap is reported" {
   expect ring.position_of(reader) is none and ring.leave(reader) is none
 }
 
+fn failure_of<E: Shown>(call: fn() fails E) -> Text? {
+  call() catch failure { return "{failure}" }
+  none
+}
+
+test "each failure is shown as a sentence that says what went wrong" {
+  var ring = Ring<Int>.new(1, :refuse)
+  ring.publish(1)
+  reader = ring.subscribe(:next)
+  ring.publish(2)
+  expect failure_of(() => ring.publish(3))
+    == "the ring is full, and a subscriber hasn't read its oldest event"
+  expect failure_of(() => _ = ring.subscribe_at(0))
+    == "the ring no longer holds the event at that position"
+  expect failure_of(() => _ = ring.subscribe_at(3))
+    == "the position is negative, or beyond the number of events published"
+
+  ring.close()
+  expect failure_of(() => ring.publish(3)) == "the ring is closed"
+  ring.unsubscribe(reader)
+  expect failure_of(() => _ = ring.receive(reader)) == "the ring has no such subscriber"
+}
+
 // These take a shared read's two steps by hand, with what another core might do between them.
 
 fn SharedRing.begin_copy(edit self, subscriber: Subscriber<T>) -> Count {

@@ -224,3 +224,31 @@ test "giving up an identifier during its handler leaves the next subscriber alon
     )
   }
 }
+
+test "a handler that waits to publish to its own full ring waits for itself until its limit" {
+  with Events = new_ring<Int>(1, :refuse) {
+    worker = Events.subscribe(:next)
+    Events.publish(1)
+    outcome = wait_to_drain(Events, worker, _ => {
+      expect wait_to_publish(Events, 2, 10ms) == :timed_out(2)
+    })
+
+    expect outcome == :ok(1)
+    expect wait_to_publish(Events, 2, 0s) == :published
+  }
+}
+
+test "what a handler publishes is left for later reads, even if it then closes the ring" {
+  with Events = new_ring<Int>(4, :refuse) {
+    worker = Events.subscribe(:next)
+    for order in [1, 2] { Events.publish(order) }
+    outcome = wait_to_drain(Events, worker, delivery => if delivery is :event(order) {
+      Events.publish(order + 10)
+      if order == 2 { Events.close() }
+    })
+
+    expect outcome == :ok(2)
+    expect List.filled_by(3, _ => wait_to_receive(Events, worker))
+      == [:ok(:event(11)), :ok(:event(12)), :end]
+  }
+}

@@ -141,6 +141,42 @@ test "closing gives every waiting publisher its event back" {
   }
 }
 
+test "closing gives a publisher its event back, even if it had been given room" {
+  with Events = new_ring<Text>(1, :refuse) {
+    worker = Events.subscribe(:next)
+    Events.publish("1")
+    (second, third, _) = tasks.all(
+      () => wait_to_publish(Events, "2"),
+      () => wait_to_publish(Events, "3"),
+      () => after(10ms, () => {
+        expect receive(Events, worker) == :event("1")
+        Events.close()
+      }),
+    )
+
+    expect second == :closed("2") and third == :closed("3")
+    expect Events.published() == 1 and wait_to_receive(Events, worker) == :end
+  }
+}
+
+// A publish that has found no room may let other tasks run before it returns.
+test "a publish doesn't report a time-out if the ring was closed before it returned" {
+  with Events = new_ring<Text>(1, :refuse) {
+    _ = fill()
+    simulate(
+      only: [],
+      () => _ = tasks.all(
+        () => for _ in 0..3 {
+          sim.block_core(10ms)
+          outcome = wait_to_publish(Events, "b", 0s)
+          expect outcome == if Events.is_closed() { :closed("b") } else { :timed_out("b") }
+        },
+        () => after(1ms, () => Events.close()),
+      ),
+    )
+  }
+}
+
 test "a publisher whose unit of work is stopped holds nobody up, wherever it is in line" {
   stopped = each(0..3)
   sim.allow_panics(1)
@@ -199,5 +235,22 @@ test "a stopped unit's cleanup can wait for room" {
     )
 
     expect got == ["a", "bye", "b"]
+  }
+}
+
+shared port Readings = SharedRing<Int?>
+
+test "an event that's none is given back and delivered like any other" {
+  with Readings = new_ring<Int?>(2, :refuse) {
+    reader = Readings.subscribe(:next)
+    Readings.publish(none)
+    Readings.publish(7)
+    for limit in [0s, 10ms] {
+      expect wait_to_publish(Readings, none, limit) == :timed_out(none)
+    }
+
+    Readings.close()
+    expect List.filled_by(3, _ => wait_to_receive(Readings, reader))
+      == [:ok(:event(none)), :ok(:event(7)), :end]
   }
 }
