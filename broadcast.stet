@@ -6,7 +6,7 @@
 
 pub module
 
-part shared_ring, waiting
+part shared_ring, shared_reads, turns, waiting
 
 import idmap { Id, IdMap }
 import tasks

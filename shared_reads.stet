@@ -1,0 +1,159 @@
+// The steps of a read of a SharedRing. A port can't copy an event for its caller or run a handler,
+// so a read is one operation that finds the event, and another that moves past it. The calls in
+// waiting.stet do their work between the two.
+
+part of broadcast
+
+// `position` is that of the event that was lent. A borrower that's stopped by a panic or a limit
+// never returns its loan, so a loan also ends with its unit of work.
+type Borrower<T: Owned> { unit: tasks.UnitId, position: Count, purpose: Purpose<T> }
+
+// A copy holds nobody up. Another read with that identifier copies the same event, even if it's
+// been overwritten since, and the first to finish gets it.
+type Purpose<T: Owned> = handler | copying(Frozen<T>)
+
+// An event for a read to copy.
+internal data Original<T: Owned> { event: Frozen<T>, position: Count }
+
+// Finds the subscriber's next delivery, or none at the end. It moves past a gap, but only
+// `accept_copy` moves past an event, since the caller may run out of memory as it copies that.
+internal fn SharedRing.try_receive(
+  edit self,
+  subscriber: Subscriber<T>,
+) -> Try<Delivery<Original<T>>?> fails NotSubscribed uses tasks {
+  claim fails == ((old self).position(subscriber) is none)
+  claim if succeeds {
+    (result is :done(none)) == (old self).has_had_all(subscriber)
+  }
+
+  claim if fails or result is not :done(some(:missed(_))) { identical(@ring, old @ring) }
+
+  if @is_at_end(subscriber) { return :done(none) }
+  if @cue_to_read(subscriber) is some(cue) { return :blocked(cue) }
+
+  position = @ring.cursors.at(subscriber.id).next
+  if @borrowers.get(subscriber.id)?.purpose is some(:copying(event)) {
+    return :done(:event(Original { event, position }))
+  }
+
+  index = position - @ring.oldest()
+  if index < 0 {
+    @ring.pass_gap(subscriber.recast(), -index)
+    return :done(:missed(-index))
+  }
+
+  // A read starts again if its event is overwritten during the copy, so a reader that's a ringful
+  // behind could get only gaps. A loan prevents that, but costs too much to make for every read.
+  event = @ring.slots[index].event
+  if @ring.when_full == :overwrite and @ring.published - position == @ring.capacity {
+    @borrowers[subscriber.id] = Borrower {
+      unit: tasks.current_unit(),
+      position,
+      purpose: :copying(event),
+    }
+  }
+
+  :done(:event(Original { event, position }))
+}
+
+// Moves a subscriber past an event that the caller has copied. Returns false if that's no longer
+// its next delivery, or a handler has it.
+internal fn SharedRing.accept_copy(edit self, subscriber: Subscriber<T>, position: Count) -> Bool
+    uses tasks {
+  claim if result {
+    (old self).position(subscriber) == position and @position(subscriber) == position + 1
+  } else {
+    identical(@ring, old @ring)
+  }
+
+  if position >= @ring.published { panic("only an event that was published can be copied") }
+  if @position_of(subscriber) != position { return false }
+
+  // An event that's been overwritten counts as missed, unless it's still on loan.
+  var is_held = position >= @ring.oldest()
+  if @borrowers.has(subscriber.id) {
+    if @cue_to_read(subscriber) is not none { return false }
+    if @borrowers.swap_remove(subscriber.id) is not none { is_held = true }
+  }
+
+  if not is_held { return false }
+  @ring.pass_event(subscriber.recast())
+  offer_room(edit @line, @ring)
+  true
+}
+
+// An event, with the gap before it, which may be 0. They're lent together so that a reader that's
+// always behind still gets events. `waiting` counts this event and those after it.
+internal data Loan<T: Owned> { gap: Count, event: Frozen<T>, waiting: Count }
+
+// Lends the subscriber's next event, or returns none at the end. The caller has to end the loan.
+internal fn SharedRing.try_borrow(edit self, subscriber: Subscriber<T>) -> Try<Loan<T>?>
+    fails NotSubscribed uses tasks {
+  claim fails == ((old self).position(subscriber) is none)
+  claim if succeeds {
+    (result is :done(none)) == (old self).has_had_all(subscriber)
+  }
+
+  claim identical(@ring, old @ring)
+  claim if succeeds and result is :done(some(loan)) and @position(subscriber) is some(from) {
+    identical(loan.event, @ring.history[from + loan.gap].event)
+      and loan.gap == max(@ring.published - @ring.capacity - from, 0)
+  }
+
+  if @is_at_end(subscriber) { return :done(none) }
+  if @cue_to_read(subscriber) is some(cue) { return :blocked(cue) }
+
+  next = @ring.cursors.at(subscriber.id).next
+  oldest = @ring.oldest()
+  position = max(next, oldest)
+  @borrowers[subscriber.id] = Borrower { unit: tasks.current_unit(), position, purpose: :handler }
+  :done(Loan {
+    gap: position - next,
+    event: @ring.slots[position - oldest].event,
+    waiting: @ring.published - position,
+  })
+}
+
+// Moves a subscriber past the gap in its loan.
+internal fn SharedRing.accept_gap(edit self, subscriber: Subscriber<T>) fails NotSubscribed {
+  cursor = @ring.cursor_of(subscriber.recast()) else fail NotSubscribed {}
+  borrower = @borrowers.get(subscriber.id) else panic("only a borrower accepts a gap")
+  if cursor.next < borrower.position {
+    @ring.pass_gap(subscriber.recast(), borrower.position - cursor.next)
+  }
+}
+
+// Moves a subscriber past the event in its loan, which ends the loan.
+internal fn SharedRing.accept_event(edit self, subscriber: Subscriber<T>) fails NotSubscribed
+    uses tasks {
+  if @ring.cursor_of(subscriber.recast()) is none { fail NotSubscribed {} }
+  if not @borrowers.has(subscriber.id) { panic("only a borrower accepts an event") }
+  @end_loan(subscriber)
+  @ring.pass_event(subscriber.recast())
+  offer_room(edit @line, @ring)
+}
+
+// Lets other tasks read with this identifier again.
+internal fn SharedRing.end_loan(edit self, subscriber: Subscriber<T>) uses tasks {
+  @borrowers.swap_remove(subscriber.id)
+  subscriber.key.wake_all()
+}
+
+// Returns what a subscriber has to wait for, or none if it can read now.
+fn SharedRing.cue_to_read(edit self, subscriber: Subscriber<T>) -> Cue? {
+  proved require @position(subscriber) is not none
+
+  if @borrowers.get(subscriber.id) is some(borrower) {
+    if borrower.unit.has_ended() {
+      @borrowers.swap_remove(subscriber.id)
+    } else if borrower.purpose is :handler {
+      return :key_or_end(subscriber.key, borrower.unit)
+    }
+  }
+
+  if @ring.cursors.at(subscriber.id).next == @ring.published {
+    :either_key(subscriber.key, @news)
+  } else {
+    none
+  }
+}
