@@ -359,8 +359,8 @@ test "each failure is shown as a sentence that says what went wrong" {
 // These take a shared read's two steps by hand, with what another core might do between them.
 
 fn SharedRing.begin_copy(edit self, subscriber: Subscriber<T>) -> Count {
-  :done(some(:event(original))) = @try_receive(subscriber) else panic("an event was due")
-  original.position
+  :done(some(:event(found))) = @begin_receive(subscriber) else panic("an event was due")
+  found.position
 }
 
 test "readers that are a ringful behind still get an event that's overwritten as they copy it" {

@@ -4,23 +4,43 @@
 
 part of broadcast
 
-// `position` is that of the event that was lent. A borrower that's stopped by a panic or a limit
-// never returns its loan, so a loan also ends with its unit of work.
-type Borrower<T: Owned> { unit: tasks.UnitId, position: Count, purpose: Purpose<T> }
+// Keeps the event at `position` for a read that's under way, so that it's received even if it's
+// overwritten meanwhile. `unit` is the reader's unit of work.
+type Reservation<T: Owned> { unit: tasks.UnitId, position: Count, purpose: Purpose<T> }
 
-// A copy holds nobody up. Another read with that identifier copies the same event, even if it's
-// been overwritten since, and the first to finish gets it.
-type Purpose<T: Owned> = handler | copying(Frozen<T>)
+// While an event is on `loan` to a handler, nobody else reads with that identifier, since the
+// delivery has to stay next in line if the handler fails. `copying` holds nobody up. Another read
+// copies the same event, and the first to finish gets it.
+type Purpose<T: Owned> = loan | copying(Frozen<T>)
 
-// An event for a read to copy.
-internal data Original<T: Owned> { event: Frozen<T>, position: Count }
+// Returns the reservation that's in force for a subscriber. A reader that's stopped by a panic or a
+// limit leaves its own behind. That no longer counts, and the next read replaces or removes it.
+fn SharedRing.reservation_of(self, subscriber: Subscriber<T>) -> read Reservation<T>? {
+  reservation = try @reservations.get(subscriber.id)
+  if reservation.unit.has_ended() { none } else { reservation }
+}
+
+// Returns what a subscriber has to wait for, or none if it can read now.
+fn SharedRing.cue_to_read(self, subscriber: Subscriber<T>) -> Cue? {
+  proved require @position(subscriber) is not none
+
+  if @reservation_of(subscriber) is some(reservation) and reservation.purpose is :loan {
+    :key_or_end(subscriber.key, reservation.unit)
+  } else if @ring.cursors.at(subscriber.id).next == @ring.published {
+    :either_key(subscriber.key, @news)
+  } else {
+    none
+  }
+}
+
+internal data EventToCopy<T: Owned> { event: Frozen<T>, position: Count }
 
 // Finds the subscriber's next delivery, or none at the end. It moves past a gap, but only
 // `accept_copy` moves past an event, since the caller may run out of memory as it copies that.
-internal fn SharedRing.try_receive(
+internal fn SharedRing.begin_receive(
   edit self,
   subscriber: Subscriber<T>,
-) -> Try<Delivery<Original<T>>?> fails NotSubscribed uses tasks {
+) -> Try<Delivery<EventToCopy<T>>?> fails NotSubscribed uses tasks {
   claim fails == ((old self).position(subscriber) is none)
   claim if succeeds {
     (result is :done(none)) == (old self).has_had_all(subscriber)
@@ -32,28 +52,29 @@ internal fn SharedRing.try_receive(
   if @cue_to_read(subscriber) is some(cue) { return :blocked(cue) }
 
   position = @ring.cursors.at(subscriber.id).next
-  if @borrowers.get(subscriber.id)?.purpose is some(:copying(event)) {
-    return :done(:event(Original { event, position }))
+  if @reservation_of(subscriber)?.purpose is some(:copying(event)) {
+    return :done(:event(EventToCopy { event, position }))
   }
 
   index = position - @ring.oldest()
   if index < 0 {
+    @reservations.swap_remove(subscriber.id)  // A stopped reader may have left one in the gap.
     @ring.pass_gap(subscriber.recast(), -index)
     return :done(:missed(-index))
   }
 
   // A read starts again if its event is overwritten during the copy, so a reader that's a ringful
-  // behind could get only gaps. A loan prevents that, but costs too much to make for every read.
+  // behind could get only gaps. Reserving it prevents that, but costs too much for every read.
   event = @ring.slots[index].event
   if @ring.when_full == :overwrite and @ring.published - position == @ring.capacity {
-    @borrowers[subscriber.id] = Borrower {
+    @reservations[subscriber.id] = Reservation {
       unit: tasks.current_unit(),
       position,
       purpose: :copying(event),
     }
   }
 
-  :done(:event(Original { event, position }))
+  :done(:event(EventToCopy { event, position }))
 }
 
 // Moves a subscriber past an event that the caller has copied. Returns false if that's no longer
@@ -69,14 +90,13 @@ internal fn SharedRing.accept_copy(edit self, subscriber: Subscriber<T>, positio
   if position >= @ring.published { panic("only an event that was published can be copied") }
   if @position_of(subscriber) != position { return false }
 
-  // An event that's been overwritten counts as missed, unless it's still on loan.
-  var is_held = position >= @ring.oldest()
-  if @borrowers.has(subscriber.id) {
-    if @cue_to_read(subscriber) is not none { return false }
-    if @borrowers.swap_remove(subscriber.id) is not none { is_held = true }
+  match @reservation_of(subscriber)?.purpose {
+    some(:loan) => return false
+    some(:copying(_)) => {}
+    none => if position < @ring.oldest() { return false }  // It was overwritten, so it's missed.
   }
 
-  if not is_held { return false }
+  @reservations.swap_remove(subscriber.id)
   @ring.pass_event(subscriber.recast())
   offer_room(edit @line, @ring)
   true
@@ -106,7 +126,12 @@ internal fn SharedRing.try_borrow(edit self, subscriber: Subscriber<T>) -> Try<L
   next = @ring.cursors.at(subscriber.id).next
   oldest = @ring.oldest()
   position = max(next, oldest)
-  @borrowers[subscriber.id] = Borrower { unit: tasks.current_unit(), position, purpose: :handler }
+  @reservations[subscriber.id] = Reservation {
+    unit: tasks.current_unit(),
+    position,
+    purpose: :loan,
+  }
+
   :done(Loan {
     gap: position - next,
     event: @ring.slots[position - oldest].event,
@@ -117,9 +142,9 @@ internal fn SharedRing.try_borrow(edit self, subscriber: Subscriber<T>) -> Try<L
 // Moves a subscriber past the gap in its loan.
 internal fn SharedRing.accept_gap(edit self, subscriber: Subscriber<T>) fails NotSubscribed {
   cursor = @ring.cursor_of(subscriber.recast()) else fail NotSubscribed {}
-  borrower = @borrowers.get(subscriber.id) else panic("only a borrower accepts a gap")
-  if cursor.next < borrower.position {
-    @ring.pass_gap(subscriber.recast(), borrower.position - cursor.next)
+  reservation = @reservations.get(subscriber.id) else panic("only a borrower accepts a gap")
+  if cursor.next < reservation.position {
+    @ring.pass_gap(subscriber.recast(), reservation.position - cursor.next)
   }
 }
 
@@ -127,7 +152,7 @@ internal fn SharedRing.accept_gap(edit self, subscriber: Subscriber<T>) fails No
 internal fn SharedRing.accept_event(edit self, subscriber: Subscriber<T>) fails NotSubscribed
     uses tasks {
   if @ring.cursor_of(subscriber.recast()) is none { fail NotSubscribed {} }
-  if not @borrowers.has(subscriber.id) { panic("only a borrower accepts an event") }
+  if not @reservations.has(subscriber.id) { panic("only a borrower accepts an event") }
   @end_loan(subscriber)
   @ring.pass_event(subscriber.recast())
   offer_room(edit @line, @ring)
@@ -135,25 +160,6 @@ internal fn SharedRing.accept_event(edit self, subscriber: Subscriber<T>) fails 
 
 // Lets other tasks read with this identifier again.
 internal fn SharedRing.end_loan(edit self, subscriber: Subscriber<T>) uses tasks {
-  @borrowers.swap_remove(subscriber.id)
+  @reservations.swap_remove(subscriber.id)
   subscriber.key.wake_all()
-}
-
-// Returns what a subscriber has to wait for, or none if it can read now.
-fn SharedRing.cue_to_read(edit self, subscriber: Subscriber<T>) -> Cue? {
-  proved require @position(subscriber) is not none
-
-  if @borrowers.get(subscriber.id) is some(borrower) {
-    if borrower.unit.has_ended() {
-      @borrowers.swap_remove(subscriber.id)
-    } else if borrower.purpose is :handler {
-      return :key_or_end(subscriber.key, borrower.unit)
-    }
-  }
-
-  if @ring.cursors.at(subscriber.id).next == @ring.published {
-    :either_key(subscriber.key, @news)
-  } else {
-    none
-  }
 }

@@ -15,20 +15,18 @@ pub unique port type SharedRing<T: Owned> {
   // identifier's key too, so that news for one subscriber doesn't wake all the others.
   news: tasks.Notify,
   line: Line,
-  // The subscribers whose next event is lent to a handler, or to a read that's copying it. While a
-  // handler runs, nobody else reads with its identifier, since the delivery has to stay next in
-  // line if the handler fails.
-  borrowers: Map<Id<Cursor>, Borrower<T>> = Map(),
+  // The reads that are under way. Ask `reservation_of`, since some of these may have been stopped.
+  reservations: Map<Id<Cursor>, Reservation<T>> = Map(),
 }
   // There's room for every admitted publisher, and nobody is left in the queue if there's more.
   claim @ring.has_room_for(@line.admitted_count())
   claim @line.queued_count() == 0 or not @ring.has_room_for(@line.admitted_count() + 1)
 
-  // A lent event is its subscriber's next, apart from a gap of events that were overwritten.
-  claim every id, borrower in @borrowers {
+  // A reserved event is its subscriber's next, apart from a gap of events that were overwritten.
+  claim every id, reservation in @reservations {
     @ring.cursors.get(id) is some(cursor)
-      and cursor.next <= borrower.position < @ring.published
-      and (cursor.next == borrower.position or borrower.position <= @ring.oldest())
+      and cursor.next <= reservation.position < @ring.published
+      and (cursor.next == reservation.position or reservation.position <= @ring.oldest())
   }
 
 // Makes an empty ring.
@@ -90,7 +88,7 @@ pub fn SharedRing.subscribe_at(edit self, position: Int) -> Subscriber<T>
 pub fn SharedRing.unsubscribe(edit self, subscriber: Subscriber<T>) -> Progress? uses tasks {
   progress = try @progress(subscriber)
   @ring.unsubscribe(subscriber.recast())
-  @borrowers.swap_remove(subscriber.id)
+  @reservations.swap_remove(subscriber.id)
   subscriber.key.wake_all()
   offer_room(edit @line, @ring)
   progress
@@ -113,10 +111,8 @@ pub fn SharedRing.position_of(self, subscriber: Subscriber<T>) -> Count? {
 pub fn SharedRing.progress(self, subscriber: Subscriber<T>) -> Progress? uses tasks {
   var progress = try @ring.progress(subscriber.recast())
 
-  // An event that's been lent isn't missed by being overwritten, unless its borrower then fails.
-  if @borrowers.get(subscriber.id) is some(borrower)
-      and borrower.position < @ring.oldest()
-      and not borrower.unit.has_ended() {
+  // A reserved event isn't missed by being overwritten, unless its read then fails.
+  if @reservation_of(subscriber) is some(reservation) and reservation.position < @ring.oldest() {
     progress.missed -= 1
     progress.waiting += 1
   }

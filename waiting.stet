@@ -65,7 +65,7 @@ pub fn wait_to_publish<T: Owned>(
 // now.
 pub fn receive<T: Owned + Copy>(ring: port SharedRing<T>, subscriber: Subscriber<T>) -> Delivery<T>?
     fails NotSubscribed {
-  match take try_copy(ring, subscriber) {
+  match take try_receive(ring, subscriber) {
     :done(delivery) => delivery
     :blocked(_) => none
   }
@@ -77,21 +77,21 @@ pub fn wait_to_receive<T: Owned + Copy>(
   subscriber: Subscriber<T>,
   timeout: Duration = forever,
 ) -> ReadOutcome<Delivery<T>> fails NotSubscribed uses tasks {
-  wait_to_read(ring, subscriber, timeout, () => try_copy(ring, subscriber))
+  wait_to_read(ring, subscriber, timeout, () => try_receive(ring, subscriber))
 }
 
 // Takes the subscriber's next delivery, or none at the end. A memory limit can stop the task as it
 // copies an event, so that comes before the subscriber moves, and nothing may allocate afterward.
-fn try_copy<T: Owned + Copy>(
+fn try_receive<T: Owned + Copy>(
   ring: port SharedRing<T>,
   subscriber: Subscriber<T>,
 ) -> Try<Delivery<T>?> fails NotSubscribed {
   // It's a `for`, so that a program with `must terminate` can be released.
   for _ in 0..Int.max_value() {
-    match take ring.try_receive(subscriber) {
-      :done(some(:event(original))) => {
-        event = original.event.into_owned()
-        if ring.accept_copy(subscriber, original.position) { return :done(:event(event)) }
+    match take ring.begin_receive(subscriber) {
+      :done(some(:event(found))) => {
+        event = found.event.into_owned()
+        if ring.accept_copy(subscriber, found.position) { return :done(:event(event)) }
       }
       :done(some(:missed(gap))) => return :done(:missed(gap))
       :done(none) => return :done(none)
