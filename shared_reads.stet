@@ -104,9 +104,11 @@ internal fn SharedRing.accept_copy(edit self, subscriber: Subscriber<T>, positio
 
 // An event, with the gap before it, which may be 0. They're lent together so that a reader that's
 // always behind still gets events. `waiting` counts this event and those after it.
-internal data Loan<T: Owned> { gap: Count, event: Frozen<T>, waiting: Count }
+//
+// Every loan goes to `lend`, which ends it. It can't be copied, so it can't go there twice.
+internal unique type Loan<T: Owned> { gap: Count, event: Frozen<T>, waiting: Count }
 
-// Lends the subscriber's next event, or returns none at the end. The caller has to end the loan.
+// Lends the subscriber's next event, or returns none at the end.
 internal fn SharedRing.try_borrow(edit self, subscriber: Subscriber<T>) -> Try<Loan<T>?>
     fails NotSubscribed uses tasks {
   claim fails == ((old self).position(subscriber) is none)
@@ -148,18 +150,19 @@ internal fn SharedRing.accept_gap(edit self, subscriber: Subscriber<T>) fails No
   }
 }
 
-// Moves a subscriber past the event in its loan, which ends the loan.
-internal fn SharedRing.accept_event(edit self, subscriber: Subscriber<T>) fails NotSubscribed
-    uses tasks {
+// What becomes of a lent event when its loan ends.
+internal type LoanOutcome = received | unread
+
+// Lets other tasks read with this identifier again. If the event was received, this also moves
+// the subscriber past it, or fails if that has left.
+internal fn SharedRing.end_loan(edit self, subscriber: Subscriber<T>, outcome: LoanOutcome)
+    fails NotSubscribed uses tasks {
+  was_lent = @reservations.swap_remove(subscriber.id) is not none
+  subscriber.key.wake_all()
+  if outcome == :unread { return }
+
   if @ring.cursor_of(subscriber.recast()) is none { fail NotSubscribed {} }
-  if not @reservations.has(subscriber.id) { panic("only a borrower accepts an event") }
-  @end_loan(subscriber)
+  if not was_lent { panic("only a borrower accepts an event") }
   @ring.pass_event(subscriber.recast())
   offer_room(edit @line, @ring)
-}
-
-// Lets other tasks read with this identifier again.
-internal fn SharedRing.end_loan(edit self, subscriber: Subscriber<T>) uses tasks {
-  @reservations.swap_remove(subscriber.id)
-  subscriber.key.wake_all()
 }

@@ -129,11 +129,8 @@ pub fn wait_to_drain<T: Owned, E>(
   timeout: Duration = forever,
 ) -> ReadOutcome<Count> fails NotSubscribed | E uses tasks {
   match take wait_to_read(ring, subscriber, timeout, () => ring.try_borrow(subscriber)) {
-    :ok(loan) => if gives_up(ring, subscriber, tasks.is_canceled) {
-      :canceled
-    } else {
-      :ok(drain_from(ring, subscriber, loan, visit, max_events, should_stop: tasks.is_canceled))
-    }
+    :ok(loan) =>
+      drain_from(ring, subscriber, loan, visit, max_events, should_stop: tasks.is_canceled)
     :end => :end
     :timed_out => :timed_out
     :canceled => :canceled
@@ -149,59 +146,60 @@ fn drain_from<T: Owned, E>(
   visit: fn(Delivery<read T>) fails E,
   max_events: Count,
   should_stop: fn() -> Bool,
-) -> Count fails NotSubscribed | E {
+) -> ReadOutcome<Count> fails NotSubscribed | E {
   goal = min(max_events, first.waiting)
-  if goal == 0 {
-    ring.end_loan(subscriber)
-    return 0
+  match lend(ring, subscriber, first, visit, () => goal == 0 or should_stop()) {
+    :nothing if should_stop() => return :canceled
+    :nothing | :gap => return :ok(0)
+    :event => {}
   }
 
-  if not lend(ring, subscriber, first, visit, should_stop) { return 0 }
   for event_count in 1..goal {
-    :done(some(loan)) = ring.try_borrow(subscriber) else return event_count
-    if gives_up(ring, subscriber, should_stop) { return event_count }
-    if not lend(ring, subscriber, loan, visit, should_stop) { return event_count }
+    :done(some(loan)) = ring.try_borrow(subscriber) else return :ok(event_count)
+    if lend(ring, subscriber, loan, visit, should_stop) != :event { return :ok(event_count) }
   }
 
-  goal
+  :ok(goal)
 }
 
-// Gives `visit` a loan's deliveries, moves past each that it accepts, and ends the loan. Returns
-// false if it stopped between the gap and the event.
+// How far a handler got through a loan.
+type Handled = nothing | gap | event
+
+// Runs the handler on a loan, and then ends the loan, however that went.
 fn lend<T: Owned, E>(
   ring: port SharedRing<T>,
   subscriber: Subscriber<T>,
   take loan: Loan<T>,
   visit: fn(Delivery<read T>) fails E,
   should_stop: fn() -> Bool,
-) -> Bool fails NotSubscribed | E {
-  {
-    if loan.gap > 0 {
-      visit(:missed(loan.gap))
-      ring.accept_gap(subscriber)
-      if gives_up(ring, subscriber, should_stop) { return false }
-    }
-
-    visit(:event(loan.event.value))
-  } catch failure {
-    ring.end_loan(subscriber)
+) -> Handled fails NotSubscribed | E {
+  handled = run_handler(ring, subscriber, loan, visit, should_stop) catch failure {
+    ring.end_loan(subscriber, :unread)
     fail failure
   }
 
-  ring.accept_event(subscriber)
-  true
+  ring.end_loan(subscriber, if handled == :event { :received } else { :unread })
+  handled
 }
 
-// Ends the loan if the drain should stop. This comes just before each delivery, after any call of
-// the ring, since a deadline can pass while that waits for its lock.
-fn gives_up<T: Owned>(
+// Gives `visit` a loan's gap, if it has one, and then its event. It asks `should_stop` just before
+// each, and after any call of the ring, since a deadline can pass while that waits for its lock.
+fn run_handler<T: Owned, E>(
   ring: port SharedRing<T>,
   subscriber: Subscriber<T>,
+  loan: Loan<T>,
+  visit: fn(Delivery<read T>) fails E,
   should_stop: fn() -> Bool,
-) -> Bool {
-  if not should_stop() { return false }
-  ring.end_loan(subscriber)
-  true
+) -> Handled fails NotSubscribed | E {
+  if should_stop() { return :nothing }
+  if loan.gap > 0 {
+    visit(:missed(loan.gap))
+    ring.accept_gap(subscriber)
+    if should_stop() { return :gap }
+  }
+
+  visit(:event(loan.event.value))
+  :event
 }
 
 // Waits for `try_read` to get something, or to report the end with a none.
