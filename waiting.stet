@@ -26,39 +26,50 @@ pub fn wait_to_publish<T: Owned>(
   take event: T,
   timeout: Duration = forever,
 ) -> PublishOutcome<T> uses tasks {
-  var unpublished: T? = some(event)
+  attempt = publish_in_turn(ring, event, timeout)
+
+  // Without this, a publisher that always finds room would never let others run. It can't come
+  // first, or a later publisher could get in line while this one was paused.
+  _ = tasks.may_wait()
+
+  match take attempt {
+    :published => :published
+    :closed(refused) => :closed(refused)
+    // No try could have seen a close that came during that pause, and a canceled task makes no try.
+    :gave_up(refused) if ring.is_closed() => :closed(refused)
+    :gave_up(refused) => if tasks.is_canceled() { :canceled(refused) } else { :timed_out(refused) }
+  }
+}
+
+// How a publisher's tries ended. It gives up once its time has run out or its task is canceled.
+type Attempt<T> = published | closed(T) | gave_up(T)
+
+// Tries to publish, and waits in line between tries. It's out of the line again when this returns.
+fn publish_in_turn<T: Owned>(
+  ring: port SharedRing<T>,
+  take event: T,
+  timeout: Duration,
+) -> Attempt<T> {
+  // A try that's blocked leaves these for the next.
+  var kept: T? = some(event)
   var ticket: Ticket? = none
   will_wait = timeout > 0s
-  _ = keep_trying(timeout, () => {
-    offered = unpublished.take() else panic("a blocked try gives its event back")
+  answer: Attempt<T>? = keep_trying(timeout, () => {
+    offered = kept.take() else panic("a blocked try gives its event back")
     match take ring.try_publish(offered, ticket, will_wait) {
-      :published => :done(())
-      :closed(refused) | :full(refused) => {
-        unpublished = some(refused)
-        :done(())
-      }
+      :published => :done(:published)
+      :closed(refused) => :done(:closed(refused))
+      :full(refused) => :done(:gave_up(refused))
       :blocked(refused, own, cue) => {
-        unpublished = some(refused)
+        kept = some(refused)
         ticket = own
         :blocked(cue)
       }
     }
   })
 
-  if unpublished is not none and ticket is some(own) { ring.leave_line(own) }
-
-  // Without this, a publisher that always finds room would never let others run. It can't come
-  // first, or a later publisher could get in line while this one was paused.
-  _ = tasks.may_wait()
-
-  refused = take unpublished else return :published
-  if ring.is_closed() {
-    :closed(refused)
-  } else if tasks.is_canceled() {
-    :canceled(refused)
-  } else {
-    :timed_out(refused)
-  }
+  if answer is not some(:published) and ticket is some(own) { ring.leave_line(own) }
+  take answer else :gave_up(take kept else panic("a blocked try gives its event back"))
 }
 
 // Returns the subscriber's next delivery and moves past it, or returns none if there's none for
