@@ -274,9 +274,8 @@ pub fn Ring.subscribe_at(edit self, position: Int) -> Subscriber<T>
 fn Ring.add_cursor(edit self, start: Count) -> Subscriber<T> {
   proved require start <= @published and (@when_full == :overwrite or start >= @oldest())
 
-  // A cursor that's behind the oldest event isn't in any count.
   index = start - @oldest()
-  if index >= 0 { count_arrival(edit @slots, edit @caught_up_count, index) }
+  count_arrival(edit @slots, edit @caught_up_count, index)
   key = SubscriberKey.new()
   Subscriber { id: @cursors.add(Cursor { key, start, next: start }), key }
 }
@@ -292,14 +291,7 @@ pub fn Ring.unsubscribe(edit self, subscriber: Subscriber<T>) -> ignorable Progr
   progress = try @progress(subscriber)
   oldest = @oldest()
   index = remove_cursor(edit @cursors, subscriber.id).next - oldest
-
-  // A cursor that's behind the oldest event isn't in any count.
-  if index == @slots.size {
-    @caught_up_count -= 1
-  } else if index >= 0 {
-    @slots[index].cursor_count -= 1
-  }
-
+  count_departure(edit @slots, edit @caught_up_count, index)
   progress
 }
 
@@ -469,15 +461,28 @@ fn Ring.pass_event(edit self, subscriber: Subscriber<T>) {
   edit cursor = @cursors.at(subscriber.id)
   index = cursor.next - oldest
   cursor.next += 1
-  if index >= 0 { @slots[index].cursor_count -= 1 }
-  if index + 1 >= 0 { count_arrival(edit @slots, edit @caught_up_count, index + 1) }
+  count_departure(edit @slots, edit @caught_up_count, index)
+  count_arrival(edit @slots, edit @caught_up_count, index + 1)
 }
 
-// Counts a cursor that arrives at an index into the slots, or just past their end.
-fn count_arrival<T: Owned>(edit slots: Deque<Slot<T>>, edit caught_up_count: Size, index: Size) {
+// These two count a cursor in and out, at an index into the slots or just past their end. One
+// that's behind the oldest event has a negative index, and isn't in any count. They take fields and
+// not the ring, since its claims don't hold while a cursor is being moved.
+
+fn count_arrival<T: Owned>(edit slots: Deque<Slot<T>>, edit caught_up_count: Size, index: Int) {
   proved require index <= slots.size
 
-  if index == slots.size { caught_up_count += 1 } else { slots[index].cursor_count += 1 }
+  if index < 0 { return }
+  if index < slots.size { slots[index].cursor_count += 1 } else { caught_up_count += 1 }
+}
+
+fn count_departure<T: Owned>(edit slots: Deque<Slot<T>>, edit caught_up_count: Size, index: Int) {
+  proved require index <= slots.size
+  proved require if index == slots.size { caught_up_count > 0 }
+  proved require if 0 <= index < slots.size { slots[index].cursor_count > 0 }
+
+  if index < 0 { return }
+  if index < slots.size { slots[index].cursor_count -= 1 } else { caught_up_count -= 1 }
 }
 
 // These claims say what a removal does to the cursors as a whole. Working that out inside
