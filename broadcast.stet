@@ -186,17 +186,6 @@ pub fn Ring.can_publish(self) -> Bool {
     and (@when_full == :overwrite or @slots.size < @capacity or @slots[0].cursor_count == 0)
 }
 
-// Whether there's room for one more event after `count` others. The caller knows that those fit, so
-// this only has to look at the event that the last would displace.
-fn Ring.has_room_after(self, count: Size) -> Bool {
-  proved require @has_room_for(count)
-  claim result == @has_room_for(count + 1)
-
-  index = count - (@capacity - @slots.size)
-  if @when_full == :overwrite or index < 0 or index > @slots.size { return true }
-  (if index == @slots.size { @caught_up_count } else { @slots[index].cursor_count }) == 0
-}
-
 // Adds an event. If the ring is full, it takes the place of the oldest, or is refused.
 pub fn Ring.publish(edit self, take event: T) fails Closed | Full {
   claim fails == not (old self).can_publish()
@@ -240,10 +229,14 @@ pub fn Ring.subscribe(edit self, start: Start) -> Subscriber<T> uses tasks {
   // A plain ring uses its grant of tasks only for the key.
   claim never uses tasks except [tasks.Notify.new]
 
-  @add_cursor(match start {
+  @add_cursor(@starting_position(start))
+}
+
+fn Ring.starting_position(self, start: Start) -> Count {
+  match start {
     :next => @published
     :oldest => @oldest()
-  })
+  }
 }
 
 // Adds a subscriber that starts at a position, such as one from `leave`. If the event there is no
@@ -477,9 +470,8 @@ fn count_arrival<T: Owned>(edit slots: Deque<Slot<T>>, edit caught_up_count: Siz
 }
 
 fn count_departure<T: Owned>(edit slots: Deque<Slot<T>>, edit caught_up_count: Size, index: Int) {
-  proved require index <= slots.size
-  proved require if index == slots.size { caught_up_count > 0 }
-  proved require if 0 <= index < slots.size { slots[index].cursor_count > 0 }
+  proved require index < 0
+    or (if index < slots.size { slots[index].cursor_count } else { caught_up_count }) > 0
 
   if index < 0 { return }
   if index < slots.size { slots[index].cursor_count -= 1 } else { caught_up_count -= 1 }

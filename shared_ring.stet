@@ -54,10 +54,8 @@ pub fn SharedRing.publish(edit self, take event: T) fails Closed | Full uses tas
   claim fails == not (old self).can_publish() and (fails Closed) == (old self).is_closed()
   claim if fails { identical(self, old self) }
 
-  admitted = @line.admitted_count()
-  takes_their_room = admitted > 0 and not @ring.has_room_after(admitted)
   @ring.publish(Frozen.of(event))
-  if takes_their_room { @line.limit_admitted(admitted - 1) }
+  take_back_room(edit @line, @ring, safe_count: max(@line.admitted_count() - 1, 0))
   @news.wake_all()
 }
 
@@ -69,7 +67,8 @@ pub fn SharedRing.close(edit self) uses tasks {
 
 pub fn SharedRing.subscribe(edit self, start: Start) -> Subscriber<T> uses tasks {
   subscriber = @ring.subscribe(start)
-  take_back_room(edit @line, @ring, subscriber)
+  position = @ring.starting_position(start)
+  take_back_room(edit @line, @ring, safe_count: @ring.room_before_displacing(position))
   subscriber.recast()
 }
 
@@ -81,7 +80,7 @@ pub fn SharedRing.subscribe_at(edit self, position: Int) -> Subscriber<T>
   claim if fails { identical(self, old self) } else { @position(result) == position }
 
   subscriber = @ring.subscribe_at(position)
-  take_back_room(edit @line, @ring, subscriber)
+  take_back_room(edit @line, @ring, safe_count: @ring.room_before_displacing(position))
   subscriber.recast()
 }
 

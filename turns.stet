@@ -38,7 +38,7 @@ internal fn SharedRing.try_publish(
   offer_room(edit @line, @ring)
 
   is_admitted = ticket is some(held) and @line.is_admitted(held)
-  if not is_admitted and not @ring.has_room_after(@line.admitted_count()) {
+  if not is_admitted and not @ring.has_spare_room(set_aside: @line.admitted_count()) {
     if not will_wait { return :full(event) }
     own = ticket else @line.join()
     return :blocked(event, own, @cue_to_publish(own))
@@ -60,6 +60,9 @@ internal fn SharedRing.leave_line(edit self, ticket: Ticket) uses tasks {
   offer_room(edit @line, @ring)
 }
 
+// `offer_room` and `take_back_room` restore a SharedRing's claims about room, after a change has
+// broken them. They can't be its methods, since those can only be called while its claims hold.
+
 // Admits as many waiting publishers as there's room for. Every call that may free room does this.
 fn offer_room<T: Owned>(edit line: Line, ring: Ring<T>) {
   proved require ring.has_room_for(line.admitted_count())
@@ -72,17 +75,36 @@ fn offer_room<T: Owned>(edit line: Line, ring: Ring<T>) {
   for done in 0..queued {
     invariant ring.has_room_for(line.admitted_count()) and line.queued_count() == queued - done
 
-    if not ring.has_room_after(line.admitted_count()) { break }
+    if not ring.has_spare_room(set_aside: line.admitted_count()) { break }
     line.admit_next()
   }
 }
 
-// A new subscriber protects the events from its start, which may leave too little room for the
-// publishers that were admitted.
-fn take_back_room<T: Owned>(edit line: Line, ring: Ring<T>, subscriber: Subscriber<T>) {
-  proved require ring.position(subscriber) is not none
+// Sends admitted publishers back to the queue if their room is gone. Every call that may take their
+// room does this, and says how many of them it has surely left room for. It's inline so that a
+// publish with nobody waiting doesn't pay for a call.
+inline fn take_back_room<T: Owned>(edit line: Line, ring: Ring<T>, safe_count: Size) {
+  proved require ring.has_room_for(min(safe_count, line.admitted_count()))
 
-  if ring.when_full == :overwrite { return }
-  unread = ring.published - ring.cursors.at(subscriber.id).next
-  line.limit_admitted(ring.capacity - unread)
+  if safe_count < line.admitted_count() and not ring.has_spare_room(set_aside: safe_count) {
+    line.limit_admitted(safe_count)
+  }
+}
+
+// Whether any room is left once some is set aside for that many events. The caller knows that those
+// fit, so this only has to look at the event that one more would displace.
+fn Ring.has_spare_room(self, set_aside: Size) -> Bool {
+  proved require @has_room_for(set_aside)
+  claim result == @has_room_for(set_aside + 1)
+
+  index = set_aside - (@capacity - @slots.size)
+  if @when_full == :overwrite or index < 0 or index > @slots.size { return true }
+  (if index == @slots.size { @caught_up_count } else { @slots[index].cursor_count }) == 0
+}
+
+// How many events can be published without displacing the one at a position.
+fn Ring.room_before_displacing(self, position: Count) -> Size {
+  proved require position <= @published
+
+  max(@capacity - (@published - position), 0)
 }
