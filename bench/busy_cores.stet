@@ -1,5 +1,5 @@
 // Publishes from real cores that have other work, which a test can't do, since simulated cores are
-// all busy together. The cases are from the ticket on five faults. test/busy_cores.sh runs it.
+// all busy together. test/busy_cores.sh runs it.
 import broadcast { SharedRing, Subscriber, drain, wait_to_publish, wait_to_receive }
 import cores
 import tasks
@@ -39,7 +39,7 @@ fn read_all(reader: Subscriber<Int>) {
 }
 
 // The ring is full for 20 ms, and then its subscriber leaves, or reads as fast as it can.
-fn passes_case_2(does_stay: Bool) -> Bool {
+fn recovers_from_being_full(does_stay: Bool) -> Bool {
   with Orders = SharedRing<Int>.new(1024, :refuse) {
     reader = Orders.subscribe(:next)
     start = Clock.monotonic()
@@ -50,7 +50,9 @@ fn passes_case_2(does_stay: Bool) -> Bool {
       if does_stay { read_all(reader) } else { _ = Orders.unsubscribe(reader) }
     }))
 
-    Console.print("case 2: {Orders.published()} were published in {Clock.monotonic() - start}")
+    Console.print(
+      "after being full: {Orders.published()} were published in {Clock.monotonic() - start}"
+    )
     Orders.published() == order_count
       and (not does_stay or Orders.progress(reader)?.received == order_count)
   }
@@ -68,7 +70,7 @@ fn publish_on_busy_core(order: Int) {
 }
 
 // The first publisher's core is busy when the subscriber leaves.
-fn passes_case_4() -> Bool {
+fn overtakes_busy_publisher() -> Bool {
   with Orders = SharedRing<Int>.new(1, :refuse) {
     reader = Orders.subscribe(:next)
     Orders.publish(1)
@@ -82,7 +84,7 @@ fn passes_case_4() -> Bool {
         _ = tasks.sleep(60ms)
         start = Clock.monotonic()
         outcome = wait_to_publish(Orders, 3, 1s)
-        Console.print("case 4: {outcome} after {Clock.monotonic() - start}")
+        Console.print("behind a busy core: {outcome} after {Clock.monotonic() - start}")
       }
     })
 
@@ -119,6 +121,11 @@ fn passes_room_on() -> Bool {
 }
 
 fn main() -> u8 {
-  passes = [passes_case_2(false), passes_case_2(true), passes_case_4(), passes_room_on()]
+  passes = [
+    recovers_from_being_full(false),
+    recovers_from_being_full(true),
+    overtakes_busy_publisher(),
+    passes_room_on(),
+  ]
   if passes.has(false) { 1 } else { 0 }
 }

@@ -1,4 +1,4 @@
-// Tests of canceling a drain. The numbered case is from the ticket on five faults.
+// Tests of canceling a drain.
 import broadcast { Delivery, SharedRing, Subscriber, WhenFull, drain, receive, wait_to_drain }
 import tasks
 import ./helpers { cancel_after, new_ring }
@@ -18,7 +18,7 @@ fn interrupt_after<E>(pause: Duration, is_deadline: Bool, work: fn() fails E) fa
   if is_deadline { tasks.limit_waits(pause, work) } else { cancel_after(pause, work) }
 }
 
-test "case 3: a canceled drain leaves the orders that it hasn't begun" {
+test "a canceled drain leaves the orders that it hasn't begun" {
   is_deadline = each(false, true)
   with Orders = new_ring<Int>(4, :refuse) {
     worker = subscribe_and_publish(4)
@@ -43,7 +43,7 @@ test "case 3: a canceled drain leaves the orders that it hasn't begun" {
   }
 }
 
-test "case 3: a handler that fails when it's cut short keeps its order" {
+test "a handler that fails when it's cut short keeps its order" {
   is_deadline = each(false, true)
   with Orders = new_ring<Int>(4, :refuse) {
     worker = subscribe_and_publish(4)

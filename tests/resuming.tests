@@ -1,4 +1,4 @@
-// Tests of resuming on a plain ring. The numbered cases are from the ticket that asked for it.
+// Tests of resuming on a plain ring.
 import broadcast {
   Delivery, Departure, Full, NoLongerHeld, NoSuchPosition, NotSubscribed, Progress, Ring,
   Subscriber, WhenFull,
@@ -14,7 +14,7 @@ fn receive_all(edit ring: Ring<Text>, reader: Subscriber<Text>) -> List<Delivery
   deliveries
 }
 
-test "case 1: a subscriber carries on where it stopped, under a new identifier" {
+test "a subscriber carries on where it stopped, under a new identifier" {
   var ring = Ring<Text>.new(4, :refuse)
   a = ring.subscribe(:next)
   b = ring.subscribe(:next)
@@ -31,7 +31,7 @@ test "case 1: a subscriber carries on where it stopped, under a new identifier" 
   expect ring.position_of(b) == 0
 }
 
-test "case 2: a viewer that was away too long is told how many lines it lost" {
+test "a viewer that was away too long is told how many lines it lost" {
   var ring = Ring<Text>.new(3, :overwrite)
   viewer = ring.subscribe(:next)
   ring.publish("a")
@@ -44,7 +44,7 @@ test "case 2: a viewer that was away too long is told how many lines it lost" {
   expect ring.position_of(resumed) == 6
 }
 
-test "case 3: a gap that wasn't reported before leaving is reported after resuming" {
+test "a gap that wasn't reported before leaving is reported after resuming" {
   var ring = Ring<Text>.new(2, :overwrite)
   reader = ring.subscribe(:next)
   publish_all(edit ring, "a b c d e")
@@ -56,7 +56,7 @@ test "case 3: a gap that wasn't reported before leaving is reported after resumi
   expect receive_all(edit ring, resumed) == [:event("d"), :event("e")]
 }
 
-test "case 4: a join beyond the number published is refused, and one at it gets the next event" {
+test "a join beyond the number published is refused, and one at it gets the next event" {
   var ring = Ring<Text>.new(4, each(WhenFull.all))
   expect ring.subscribe_at(1) fails NoSuchPosition {}
   expect ring.subscriber_count() == 0

@@ -1,4 +1,4 @@
-// Tests of resuming on a shared ring. The numbered cases are from the ticket that asked for it.
+// Tests of resuming on a shared ring.
 import broadcast {
   Delivery, Departure, Full, NoLongerHeld, NotSubscribed, Progress, SharedRing, Subscriber,
   WhenFull, drain, receive, wait_to_drain, wait_to_publish, wait_to_receive,
@@ -17,7 +17,7 @@ fn publish_all(lines: Str) {
   for line in lines.words() { Lines.publish(line) }
 }
 
-test "case 5: a subscriber that joins at the oldest event holds up publishers until it reads" {
+test "a subscriber that joins at the oldest event holds up publishers until it reads" {
   with Lines = new_ring<Text>(2, :refuse) {
     publish_all("a b")
     reader = Lines.subscribe_at(0)
@@ -33,7 +33,7 @@ test "case 5: a subscriber that joins at the oldest event holds up publishers un
   }
 }
 
-test "case 6: a subscriber that joins a closed ring gets the rest, and then the end" {
+test "a subscriber that joins a closed ring gets the rest, and then the end" {
   with Lines = new_ring<Text>(4, each(WhenFull.all)) {
     publish_all("a b c")
     Lines.close()
@@ -45,7 +45,7 @@ test "case 6: a subscriber that joins a closed ring gets the rest, and then the 
   }
 }
 
-test "case 7: the order that a handler failed on is lent to the subscriber that resumes" {
+test "the order that a handler failed on is lent to the subscriber that resumes" {
   with Orders = new_ring<Order>(4, :refuse) {
     worker = Orders.subscribe(:next)
     for number in 1..=3 { Orders.publish(Order { number }) }
@@ -121,7 +121,6 @@ test "leaving during a handler gives the lent event's position, and the handler'
   }
 }
 
-// This is case 7 of the ticket on five faults.
 test "the order whose handler makes the worker leave is lent again after resuming" {
   does_wait = each(false, true)
   with Orders = new_ring<Order>(4, :refuse) {

@@ -1,4 +1,4 @@
-// Tests of reads that a memory limit stops. The numbered case is from the ticket on five faults.
+// Tests of reads that a memory limit stops.
 import broadcast {
   Delivery, Departure, Progress, SharedRing, Subscriber, WhenFull, drain, receive, wait_to_drain,
   wait_to_receive,
@@ -25,7 +25,7 @@ fn read(reader: Subscriber<Text>, does_wait: Bool) -> Delivery<Text>? {
   delivery
 }
 
-test "case 1: an order that's too large for its reader's limit stays unread" {
+test "an order that's too large for its reader's limit stays unread" {
   does_wait = each(false, true)
   sim.allow_panics(1)
   with Orders = SharedRing<Text>.new(4, :refuse), Notes = Notebook {} {

@@ -1,4 +1,4 @@
-// Tests of whose turn it is to publish. The numbered cases are from the ticket on five faults.
+// Tests of whose turn it is to publish.
 import broadcast { SharedRing, receive, wait_to_publish }
 import cores
 import tasks
@@ -6,7 +6,7 @@ import ./helpers { after, new_ring }
 
 locked port Events = SharedRing<Text>
 
-test "case 5: a publish with a limit of zero holds up nobody on another core" {
+test "a publish with a limit of zero holds up nobody on another core" {
   with Events = SharedRing<Text>.new(1, :refuse) {
     reader = Events.subscribe(:next)
     Events.publish("a")
@@ -19,7 +19,7 @@ test "case 5: a publish with a limit of zero holds up nobody on another core" {
   }
 }
 
-test "case 6: a later publish doesn't take the room that a waiting one needs" {
+test "a later publish doesn't take the room that a waiting one needs" {
   with Events = new_ring<Text>(1, :refuse) {
     reader = Events.subscribe(:next)
     Events.publish("a")

@@ -1,4 +1,4 @@
-// Tests of waiting with a handler. The numbered cases are from the ticket that asked for waits.
+// Tests of waiting with a handler.
 import broadcast {
   Full, NotSubscribed, Progress, ReadOutcome, SharedRing, Subscriber, drain, receive, wait_to_drain,
   wait_to_publish, wait_to_receive,
@@ -38,7 +38,7 @@ fn subscribe_and_publish(count: Size) -> Subscriber<Int> {
   reader
 }
 
-test "case 5: an order that can't be copied is given back to its publisher, or lent to a handler" {
+test "an order that can't be copied is given back to its publisher, or lent to a handler" {
   with Orders = new_ring<Order>(1, :refuse) {
     reader = Orders.subscribe(:next)
     Orders.publish(Order { value: 1 })
@@ -64,7 +64,7 @@ test "case 5: an order that can't be copied is given back to its publisher, or l
   }
 }
 
-test "case 8: a reader that's always behind gets an event from each waiting drain" {
+test "a reader that's always behind gets an event from each waiting drain" {
   with Events = new_ring<Int>(8, :overwrite) {
     reader = subscribe_and_publish(9)
     var log = List<Text>()

@@ -1,4 +1,4 @@
-// Tests of waiting for room. The numbered cases are from the ticket that asked for waits.
+// Tests of waiting for room.
 import broadcast {
   Full, Progress, SharedRing, Subscriber, receive, wait_to_publish, wait_to_receive,
 }
@@ -22,7 +22,7 @@ fn read(reader: Subscriber<Text>, count: Size) -> List<Text> {
   })
 }
 
-test "case 3: waiting publishers go in order, and one that gives up holds nobody up" {
+test "waiting publishers go in order, and one that gives up holds nobody up" {
   with Events = new_ring<Text>(1, :refuse) {
     reader = fill()
     start = Clock.monotonic()
@@ -39,7 +39,7 @@ test "case 3: waiting publishers go in order, and one that gives up holds nobody
   }
 }
 
-test "case 4: ending the slowest subscription lets a waiting publish through" {
+test "ending the slowest subscription lets a waiting publish through" {
   with Events = new_ring<Text>(1, :refuse) {
     a = Events.subscribe(:next)
     b = fill()

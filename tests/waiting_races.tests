@@ -15,7 +15,8 @@ fn run_all<E: Copy>(on_cores: Bool, count: Size, job: concurrent fn(Int) fails E
   if on_cores { cores.each(count, job) } else { tasks.each_index(count, job) }
 }
 
-fn run_case_1(on_cores: Bool, count: Size) {
+// Sends `count` events from one waiting publisher to two waiting readers.
+fn run_pipeline(on_cores: Bool, count: Size) {
   with Events = SharedRing<Int>.new(2, :refuse) {
     readers = [Events.subscribe(:next), Events.subscribe(:next)]
     run_all(on_cores, 3, job => if readers.get(job) is some(reader) {
@@ -30,13 +31,13 @@ fn run_case_1(on_cores: Bool, count: Size) {
   }
 }
 
-test "case 1: two waiting readers get everything from a waiting publisher, and then the end" {
-  run_case_1(each(false, true), 1000)
+test "two waiting readers get everything from a waiting publisher, and then the end" {
+  run_pipeline(each(false, true), 1000)
 }
 
 test "no order of tasks or cores loses a wake" {
   on_cores = each(false, true)
-  simulate(only: [], () => run_case_1(on_cores, 5))
+  simulate(only: [], () => run_pipeline(on_cores, 5))
 }
 
 const publishers = 3

@@ -1,4 +1,4 @@
-// Tests of waiting for one delivery. The numbered cases are from the ticket that asked for waits.
+// Tests of waiting for one delivery.
 import broadcast { Closed, NotSubscribed, Progress, SharedRing, receive, wait_to_receive }
 import sim
 import tasks
@@ -6,7 +6,7 @@ import ./helpers { after, cancel_after, new_ring }
 
 shared port Events = SharedRing<Text>
 
-test "case 2: waiting reads give what a closed ring holds, and then the end" {
+test "waiting reads give what a closed ring holds, and then the end" {
   with Events = new_ring<Text>(2, :overwrite) {
     a = Events.subscribe(:next)
     for event in ["a", "b", "c", "d", "e"] { Events.publish(event) }
@@ -25,7 +25,7 @@ test "case 2: waiting reads give what a closed ring holds, and then the end" {
   }
 }
 
-test "case 6: a waiting read ends at its limit, at a cancel, or when its identifier is given up" {
+test "a waiting read ends at its limit, at a cancel, or when its identifier is given up" {
   with Events = new_ring<Text>(1, :overwrite) {
     reader = Events.subscribe(:next)
     start = Clock.monotonic()
@@ -49,7 +49,7 @@ test "case 6: a waiting read ends at its limit, at a cancel, or when its identif
   }
 }
 
-test "case 7: of two tasks that wait with one identifier, just one gets the event" {
+test "of two tasks that wait with one identifier, just one gets the event" {
   with Events = new_ring<Text>(1, :overwrite) {
     reader = Events.subscribe(:next)
     start = Clock.monotonic()
