@@ -1,12 +1,4 @@
-fn Ring.publish_all<T: Owned + Copy>(edit self, events: [T]) {
-  for event in events { @publish(event) }
-}
-
-fn Ring.receive_all<T: Owned + Copy>(edit self, subscriber: Subscriber<T>) -> List<Delivery<T>> {
-  var deliveries = List<Delivery<T>>()
-  while @receive(subscriber) is some(delivery) { deliveries.push(delivery) }
-  deliveries
-}
+import ./tests/helpers { Declined, publish_all, receive_all }
 
 test "each subscriber gets every event in order, at its own pace" {
   var ring = Ring<Text>.new(4, :overwrite)
@@ -15,22 +7,22 @@ test "each subscriber gets every event in order, at its own pace" {
   expect ring.receive(quick) is none
 
   ring.publish("a")
-  expect ring.receive_all(quick) == [:event("a")]
+  expect receive_all(edit ring, quick) == [:event("a")]
   ring.publish("b")
-  expect ring.receive_all(quick) == [:event("b")]
-  expect ring.receive_all(slow) == [:event("a"), :event("b")]
+  expect receive_all(edit ring, quick) == [:event("b")]
+  expect receive_all(edit ring, slow) == [:event("a"), :event("b")]
 }
 
 test "a latecomer starts with the next event, or replays what's still held" {
   var ring = Ring<Int>.new(3, :overwrite)
-  ring.publish_all([1, 2, 3, 4])
+  publish_all(edit ring, [1, 2, 3, 4])
   live = ring.subscribe(:next)
   replay = ring.subscribe(:oldest)
-  expect ring.receive_all(replay) == [:event(2), :event(3), :event(4)]
+  expect receive_all(edit ring, replay) == [:event(2), :event(3), :event(4)]
   expect ring.receive(live) is none
 
   ring.publish(5)
-  expect ring.receive_all(live) == [:event(5)]
+  expect receive_all(edit ring, live) == [:event(5)]
   expect ring.size() == 3 and ring.published == 5
 }
 
@@ -39,23 +31,23 @@ test "a replay of an empty ring starts with the first event" {
   reader = ring.subscribe(:oldest)
   expect ring.receive(reader) is none
   ring.publish(1)
-  expect ring.receive_all(reader) == [:event(1)]
+  expect receive_all(edit ring, reader) == [:event(1)]
 }
 
 test "a gap is reported once, with its size, before the next event" {
   var ring = Ring<Int>.new(2, :overwrite)
   reader = ring.subscribe(:next)
-  ring.publish_all([1, 2, 3, 4, 5, 6, 7])
-  expect ring.receive_all(reader) == [:missed(5), :event(6), :event(7)]
+  publish_all(edit ring, [1, 2, 3, 4, 5, 6, 7])
+  expect receive_all(edit ring, reader) == [:missed(5), :event(6), :event(7)]
 }
 
 test "events lost after a gap was reported are reported too" {
   var ring = Ring<Int>.new(1, :overwrite)
   reader = ring.subscribe(:next)
-  ring.publish_all([1, 2, 3])
+  publish_all(edit ring, [1, 2, 3])
   expect ring.receive(reader) == :missed(2)
   ring.publish(4)
-  expect ring.receive_all(reader) == [:missed(1), :event(4)]
+  expect receive_all(edit ring, reader) == [:missed(1), :event(4)]
 }
 
 test "a ring has room for at least one event" {
@@ -66,8 +58,8 @@ test "a refusing ring stays full until the slowest subscriber has read" {
   var ring = Ring<Text>.new(2, :refuse)
   quick = ring.subscribe(:next)
   slow = ring.subscribe(:next)
-  ring.publish_all(["a", "b"])
-  expect ring.receive_all(quick) == [:event("a"), :event("b")]
+  publish_all(edit ring, ["a", "b"])
+  expect receive_all(edit ring, quick) == [:event("a"), :event("b")]
 
   expect not ring.can_publish()
   expect ring.publish("c") fails Full {}
@@ -76,7 +68,7 @@ test "a refusing ring stays full until the slowest subscriber has read" {
   expect ring.receive(slow) == :event("a")
   ring.publish("c")
   expect ring.publish("d") fails Full {}
-  expect ring.receive_all(slow) == [:event("b"), :event("c")]
+  expect receive_all(edit ring, slow) == [:event("b"), :event("c")]
 }
 
 test "subscribers that are tied for slowest all have to read" {
@@ -93,17 +85,17 @@ test "subscribers that are tied for slowest all have to read" {
 
 test "a refusing ring with no subscribers keeps the newest events, and a replay protects them" {
   var ring = Ring<Int>.new(2, :refuse)
-  ring.publish_all([1, 2, 3])
+  publish_all(edit ring, [1, 2, 3])
   replay = ring.subscribe(:oldest)
   expect ring.publish(4) fails Full {}
-  expect ring.receive_all(replay) == [:event(2), :event(3)]
+  expect receive_all(edit ring, replay) == [:event(2), :event(3)]
 }
 
 test "events from before a subscriber's start aren't kept for it" {
   var ring = Ring<Int>.new(2, :refuse)
-  ring.publish_all([1, 2])
+  publish_all(edit ring, [1, 2])
   _ = ring.subscribe(:next)
-  ring.publish_all([3, 4])
+  publish_all(edit ring, [3, 4])
   expect ring.publish(5) fails Full {}
 }
 
@@ -111,7 +103,7 @@ test "an overwritten event counts as missed before and after its gap is reported
   var ring = Ring<Int>.new(2, :overwrite)
   ring.publish(0)
   reader = ring.subscribe(:next)
-  ring.publish_all([1, 2, 3, 4, 5])
+  publish_all(edit ring, [1, 2, 3, 4, 5])
   behind = Progress { start: 1, received: 0, missed: 3, waiting: 2 }
   expect ring.progress(reader) == behind
   expect ring.receive(reader) == :missed(3)
@@ -132,7 +124,7 @@ test "removing the slowest subscriber unblocks a refusing ring" {
 
   ring.unsubscribe(stuck)
   ring.publish(2)
-  expect ring.subscriber_count() == 1 and ring.receive_all(quick) == [:event(2)]
+  expect ring.subscriber_count() == 1 and receive_all(edit ring, quick) == [:event(2)]
 }
 
 test "an identifier that was given up isn't mistaken for a newer subscriber" {
@@ -157,7 +149,7 @@ fn expect_refusal(edit ring: Ring<Text>, stranger: Subscriber<Text>, own: Subscr
 
   expect stranger != own and ring.subscriber_count() == 1 and not ring.can_publish()
   expect ring.progress(own) == Progress { start: 0, received: 0, missed: 0, waiting: 1 }
-  expect ring.receive_all(own) == [:event("order")]
+  expect receive_all(edit ring, own) == [:event("order")]
 }
 
 test "another ring's identifier can't take a subscriber's event" {
@@ -179,8 +171,8 @@ test "a subscriber from before a ring was copied has its own place in each copy"
   reader = original.subscribe(:next)
   original.publish(1)
   var duplicate = copy original
-  expect duplicate.receive_all(reader) == [:event(1)]
-  expect original.receive_all(reader) == [:event(1)]
+  expect receive_all(edit duplicate, reader) == [:event(1)]
+  expect receive_all(edit original, reader) == [:event(1)]
 }
 
 test "a ring that was copied while in use doesn't accept the copy's new identifiers" {
@@ -197,50 +189,49 @@ test "a ring that was copied while in use doesn't accept the copy's new identifi
 test "counts are exact up to the largest Int" {
   var ring = Ring<Int>.new(1, :overwrite)
   reader = ring.subscribe(:next)
-  ring.publish_all([1, 2])
+  publish_all(edit ring, [1, 2])
   ring.published = Int.max_value() - 1
   ring.publish(3)
-  expect ring.receive_all(reader) == [:missed(Int.max_value() - 1), :event(3)]
+  expect receive_all(edit ring, reader) == [:missed(Int.max_value() - 1), :event(3)]
   expect ring.progress(reader)
     == Progress { start: 0, received: 1, missed: Int.max_value() - 1, waiting: 0 }
 
   expect ring.position_of(reader) == Int.max_value()
   expect ring.receive(ring.subscribe_at(Int.max_value())) is none
-  expect ring.receive_all(ring.subscribe_at(0)) == [:missed(Int.max_value() - 1), :event(3)]
+  replay = ring.subscribe_at(0)
+  expect receive_all(edit ring, replay) == [:missed(Int.max_value() - 1), :event(3)]
 }
 
 test "a reader that's always behind still gets an event from each drain" {
   var ring = Ring<Int>.new(2, :overwrite), log = List<Text>()
   reader = ring.subscribe(:next)
   for batch in [[1, 2, 3], [4, 5, 6]] {
-    ring.publish_all(batch)
+    publish_all(edit ring, batch)
     ring.drain(reader, delivery => log.push("{delivery}"), max_events: 1)
   }
 
   expect log == ["missed(1)", "event(2)", "missed(2)", "event(5)"]
 }
 
-data Declined {}
-
 test "an event whose handler fails stays unread, and is still protected" {
   var ring = Ring<Int>.new(2, :refuse)
   reader = ring.subscribe(:next)
-  ring.publish_all([1, 2])
+  publish_all(edit ring, [1, 2])
   expect ring.drain(reader, delivery => if delivery is :event(2) {
     fail Declined {}
   }) fails Declined {}
 
   ring.publish(3)
   expect ring.publish(4) fails Full {}
-  expect ring.receive_all(reader) == [:event(2), :event(3)]
+  expect receive_all(edit ring, reader) == [:event(2), :event(3)]
 }
 
 test "a gap whose handler fails is reported again" {
   var ring = Ring<Int>.new(1, :overwrite)
   reader = ring.subscribe(:next)
-  ring.publish_all([1, 2])
+  publish_all(edit ring, [1, 2])
   expect ring.drain(reader, _ => fail Declined {}) fails Declined {}
-  expect ring.receive_all(reader) == [:missed(1), :event(2)]
+  expect receive_all(edit ring, reader) == [:missed(1), :event(2)]
 }
 
 unique type Voucher { number: Int }
@@ -281,14 +272,14 @@ test "a closed ring refuses as closed, whether or not it's full" {
     expect ring.publish(2) fails Closed {}
   }
 
-  expect ring.published == 1 and ring.receive_all(reader) == [:event(1)]
+  expect ring.published == 1 and receive_all(edit ring, reader) == [:event(1)]
 }
 
 test "the end comes only after the ring is closed and every delivery has been had" {
   var ring = Ring<Int>.new(1, :overwrite)
   reader = ring.subscribe(:next)
   expect not ring.is_at_end(reader)
-  ring.publish_all([1, 2])
+  publish_all(edit ring, [1, 2])
   ring.close()
   expect not ring.is_at_end(reader) and ring.receive(reader) == :missed(1)
   expect not ring.is_at_end(reader) and ring.receive(reader) == :event(2)
@@ -299,14 +290,14 @@ test "the end comes only after the ring is closed and every delivery has been ha
   live = ring.subscribe(:next)
   replay = ring.subscribe(:oldest)
   expect ring.is_at_end(live) and not ring.is_at_end(replay)
-  expect ring.receive_all(replay) == [:event(2)] and ring.is_at_end(replay)
+  expect receive_all(edit ring, replay) == [:event(2)] and ring.is_at_end(replay)
 }
 
 test "a delivery can be passed after the ring has overwritten more" {
   later = each(0..4)
   var ring = Ring<Int>.new(2, :overwrite)
   reader = ring.subscribe(:next)
-  ring.publish_all([0, 1, 2])
+  publish_all(edit ring, [0, 1, 2])
 
   // The reader was given a gap of 1 and event 1 at this point.
   for event in 3..3 + later { ring.publish(event) }
@@ -323,7 +314,7 @@ test "a position passes a gap only once the gap is reported" {
   var ring = Ring<Int>.new(2, :overwrite)
   ring.publish(0)
   reader = ring.subscribe(:next)
-  ring.publish_all([1, 2, 3, 4, 5])
+  publish_all(edit ring, [1, 2, 3, 4, 5])
   expect ring.peek(reader) is some(:missed(3)) and ring.position_of(reader) == 1
   expect ring.receive(reader) == :missed(3) and ring.position_of(reader) == 4
   expect ring.receive(reader) == :event(4) and ring.position_of(reader) == 5

@@ -1,17 +1,11 @@
 // Tests of canceling a drain.
 import broadcast { Delivery, SharedRing, Subscriber, WhenFull, drain, receive, wait_to_drain }
 import tasks
-import ./helpers { cancel_after, new_ring }
+import ./helpers { cancel_after, new_ring, subscribe_and_publish }
 
 shared port Orders = SharedRing<Int>
 
 data CutShort {}
-
-fn subscribe_and_publish(count: Size) -> Subscriber<Int> {
-  worker = Orders.subscribe(:next)
-  for order in 1..=count { Orders.publish(order) }
-  worker
-}
 
 // Runs `work` until a cancel or a deadline.
 fn interrupt_after<E>(pause: Duration, is_deadline: Bool, work: fn() fails E) fails E {
@@ -21,7 +15,7 @@ fn interrupt_after<E>(pause: Duration, is_deadline: Bool, work: fn() fails E) fa
 test "a canceled drain leaves the orders that it hasn't begun" {
   is_deadline = each(false, true)
   with Orders = new_ring<Int>(4, :refuse) {
-    worker = subscribe_and_publish(4)
+    worker = subscribe_and_publish(Orders, [1, 2, 3, 4])
     var lent = List<Int>()
     interrupt_after(15ms, is_deadline, () => {
       outcome = wait_to_drain(Orders, worker, delivery => {
@@ -46,7 +40,7 @@ test "a canceled drain leaves the orders that it hasn't begun" {
 test "a handler that fails when it's cut short keeps its order" {
   is_deadline = each(false, true)
   with Orders = new_ring<Int>(4, :refuse) {
-    worker = subscribe_and_publish(4)
+    worker = subscribe_and_publish(Orders, [1, 2, 3, 4])
     interrupt_after(15ms, is_deadline, () => {
       expect wait_to_drain(Orders, worker, _ => if tasks.sleep(10ms) is not :woke {
         fail CutShort {}
@@ -72,7 +66,7 @@ test "a waiting drain gives just the deliveries that begin before a cancel, and 
 ) {
   with Orders = new_ring<Int>(capacity, when_full) {
     count = if when_full == :refuse { min(published + 1, capacity) } else { published + 1 }
-    worker = subscribe_and_publish(count)
+    worker = subscribe_and_publish(Orders, List.filled_by(count, index => index + 1))
     gap = max(count - capacity, 0)
     var due = List.filled_by(min(count - gap, max_events), index => "event({gap + index + 1})")
     if gap > 0 and max_events > 0 { due.insert(0, "missed({gap})") }
@@ -111,7 +105,7 @@ fn skip_orders(worker: Subscriber<Int>) uses Orders {
 
 test "reads that don't wait need no port but the ring" {
   with Orders = new_ring<Int>(2, :refuse) {
-    worker = subscribe_and_publish(2)
+    worker = subscribe_and_publish(Orders, [1, 2])
     skip_orders(worker)
     expect Orders.position_of(worker) == 2
   }

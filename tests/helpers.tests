@@ -1,6 +1,33 @@
-import broadcast { SharedRing, WhenFull }
+// Helpers that several test files use.
+import broadcast { Delivery, Ring, SharedRing, Subscriber, WhenFull }
 import sim
 import tasks
+
+// What a test's handler fails with.
+pub data Declined {}
+
+pub fn publish_all<T: Owned + Copy>(edit ring: Ring<T>, events: [T]) {
+  for event in events { ring.publish(event) }
+}
+
+pub fn receive_all<T: Owned + Copy>(
+  edit ring: Ring<T>,
+  reader: Subscriber<T>,
+) -> List<Delivery<T>> {
+  var deliveries = List<Delivery<T>>()
+  while ring.receive(reader) is some(delivery) { deliveries.push(delivery) }
+  deliveries
+}
+
+// Adds a subscriber, and then events that it hasn't read.
+pub fn subscribe_and_publish<T: Owned + Copy>(
+  ring: port SharedRing<T>,
+  events: [T],
+) -> Subscriber<T> {
+  reader = ring.subscribe(:next)
+  for event in events { ring.publish(event) }
+  reader
+}
 
 // This also stops the simulator from delaying tasks, so that a test can say exactly when each wait
 // ends.

@@ -3,10 +3,9 @@
 // memory.
 import broadcast { NotSubscribed, Ring, Subscriber, WhenFull }
 import sim
+import ./helpers { Declined }
 
 const capacity = 4
-
-data Declined {}
 
 // Makes every call, and has each end in every way that it can. One subscriber reads, and the other
 // falls behind, so that it blocks a refusing ring or misses events, and is then replaced. Failures

@@ -3,22 +3,13 @@ import broadcast {
   Delivery, Departure, Full, NoLongerHeld, NoSuchPosition, NotSubscribed, Progress, Ring,
   Subscriber, WhenFull,
 }
-
-fn publish_all(edit ring: Ring<Text>, events: Str) {
-  for event in events.words() { ring.publish(event) }
-}
-
-fn receive_all(edit ring: Ring<Text>, reader: Subscriber<Text>) -> List<Delivery<Text>> {
-  var deliveries = List<Delivery<Text>>()
-  while ring.receive(reader) is some(delivery) { deliveries.push(delivery) }
-  deliveries
-}
+import ./helpers { publish_all, receive_all }
 
 test "a subscriber carries on where it stopped, under a new identifier" {
   var ring = Ring<Text>.new(4, :refuse)
   a = ring.subscribe(:next)
   b = ring.subscribe(:next)
-  publish_all(edit ring, "a b c")
+  publish_all(edit ring, ["a", "b", "c"])
   expect ring.receive(a) == :event("a") and ring.receive(a) == :event("b")
   expect ring.leave(a)?.position == 2
 
@@ -37,7 +28,7 @@ test "a viewer that was away too long is told how many lines it lost" {
   ring.publish("a")
   expect ring.receive(viewer) == :event("a") and ring.leave(viewer)?.position == 1
 
-  publish_all(edit ring, "b c d e f")
+  publish_all(edit ring, ["b", "c", "d", "e", "f"])
   resumed = ring.subscribe_at(1)
   expect ring.progress(resumed) == Progress { start: 1, received: 0, missed: 2, waiting: 3 }
   expect receive_all(edit ring, resumed) == [:missed(2), :event("d"), :event("e"), :event("f")]
@@ -47,7 +38,7 @@ test "a viewer that was away too long is told how many lines it lost" {
 test "a gap that wasn't reported before leaving is reported after resuming" {
   var ring = Ring<Text>.new(2, :overwrite)
   reader = ring.subscribe(:next)
-  publish_all(edit ring, "a b c d e")
+  publish_all(edit ring, ["a", "b", "c", "d", "e"])
   progress = Progress { start: 0, received: 0, missed: 3, waiting: 2 }
   expect ring.leave(reader) == Departure { position: 0, progress }
 
@@ -61,7 +52,7 @@ test "a join beyond the number published is refused, and one at it gets the next
   expect ring.subscribe_at(1) fails NoSuchPosition {}
   expect ring.subscriber_count() == 0
 
-  publish_all(edit ring, "a b c")
+  publish_all(edit ring, ["a", "b", "c"])
   expect ring.subscribe_at(4) fails NoSuchPosition {}
   reader = ring.subscribe_at(3)
   expect ring.subscriber_count() == 1 and ring.receive(reader) is none
@@ -71,7 +62,7 @@ test "a join beyond the number published is refused, and one at it gets the next
 
 test "a refusing ring refuses a join that would miss events, and protects one that wouldn't" {
   var ring = Ring<Text>.new(2, :refuse)
-  publish_all(edit ring, "a b c")
+  publish_all(edit ring, ["a", "b", "c"])
   expect ring.subscribe_at(0) fails NoLongerHeld {}
   expect ring.subscriber_count() == 0 and ring.can_publish()
 
@@ -82,7 +73,7 @@ test "a refusing ring refuses a join that would miss events, and protects one th
 
 test "a position that no event could have is refused, and doesn't panic" {
   var ring = Ring<Text>.new(1, each(WhenFull.all))
-  publish_all(edit ring, "a b")
+  publish_all(edit ring, ["a", "b"])
   expect ring.subscribe_at(each(Int.min_value(), -1, Int.max_value())) fails NoSuchPosition {}
   expect ring.subscriber_count() == 0
 }

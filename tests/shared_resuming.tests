@@ -4,22 +4,16 @@ import broadcast {
   WhenFull, drain, receive, wait_to_drain, wait_to_publish, wait_to_receive,
 }
 import tasks
-import ./helpers { after, new_ring }
+import ./helpers { Declined, after, new_ring, subscribe_and_publish }
 
 unique type Order { number: Int }
-
-data Declined {}
 
 shared port Lines = SharedRing<Text>
 shared port Orders = SharedRing<Order>
 
-fn publish_all(lines: Str) {
-  for line in lines.words() { Lines.publish(line) }
-}
-
 test "a subscriber that joins at the oldest event holds up publishers until it reads" {
   with Lines = new_ring<Text>(2, :refuse) {
-    publish_all("a b")
+    for line in ["a", "b"] { Lines.publish(line) }
     reader = Lines.subscribe_at(0)
     expect Lines.publish("c") fails Full {}
     start = Clock.monotonic()
@@ -35,7 +29,7 @@ test "a subscriber that joins at the oldest event holds up publishers until it r
 
 test "a subscriber that joins a closed ring gets the rest, and then the end" {
   with Lines = new_ring<Text>(4, each(WhenFull.all)) {
-    publish_all("a b c")
+    for line in ["a", "b", "c"] { Lines.publish(line) }
     Lines.close()
     start = Clock.monotonic()
     reader = Lines.subscribe_at(1)
@@ -101,8 +95,7 @@ test "a join takes back the room that a waiting publisher was woken for, until i
 test "leaving during a handler gives the lent event's position, and the handler's call fails" {
   is_overwritten = each(false, true)
   with Lines = new_ring<Text>(1, :overwrite) {
-    reader = Lines.subscribe(:next)
-    publish_all("a b")
+    reader = subscribe_and_publish(Lines, ["a", "b"])
     _ = tasks.all(
       () => {
         expect drain(Lines, reader, _ => _ = tasks.sleep(10ms)) fails NotSubscribed {}

@@ -5,12 +5,10 @@ import broadcast {
 }
 import sim
 import tasks
-import ./helpers { after, cancel_after, new_ring, stop_after }
+import ./helpers { Declined, after, cancel_after, new_ring, stop_after, subscribe_and_publish }
 
 // A Frozen has a `value` too, and the ring mustn't mistake this one for it.
 unique type Order { value: Int }
-
-data Declined {}
 
 shared port Orders = SharedRing<Order>
 shared port Events = SharedRing<Int>
@@ -30,12 +28,6 @@ fn drain_log(reader: Subscriber<Int>, pause: Duration = 0s, max_events: Size = 1
   }
 
   log
-}
-
-fn subscribe_and_publish(count: Size) -> Subscriber<Int> {
-  reader = Events.subscribe(:next)
-  for event in 0..count { Events.publish(event) }
-  reader
 }
 
 test "an order that can't be copied is given back to its publisher, or lent to a handler" {
@@ -66,7 +58,7 @@ test "an order that can't be copied is given back to its publisher, or lent to a
 
 test "a reader that's always behind gets an event from each waiting drain" {
   with Events = new_ring<Int>(8, :overwrite) {
-    reader = subscribe_and_publish(9)
+    reader = subscribe_and_publish(Events, [0, 1, 2, 3, 4, 5, 6, 7, 8])
     var log = List<Text>()
     for event in 9..109 {
       log += drain_log(reader, max_events: 1)
@@ -111,7 +103,7 @@ test "the time limit doesn't cut a handler short" {
 
 test "a limit of no events waits for a delivery, and leaves it" {
   with Events = new_ring<Int>(1, :overwrite) {
-    reader = subscribe_and_publish(2)
+    reader = subscribe_and_publish(Events, [0, 1])
     Events.close()
     expect drain_log(reader, max_events: 0) == []
     expect drain_log(reader) == ["missed(1)", "event(1)"] and drain_log(reader) == ["end"]
@@ -120,7 +112,7 @@ test "a limit of no events waits for a delivery, and leaves it" {
 
 test "a delivery whose handler fails stays next in line" {
   with Events = new_ring<Int>(2, :overwrite) {
-    reader = subscribe_and_publish(3)
+    reader = subscribe_and_publish(Events, [0, 1, 2])
     expect wait_to_drain(Events, reader, _ => fail Declined {}) fails Declined {}
     expect drain(Events, reader, delivery => {
       if delivery is :event(2) {
@@ -136,7 +128,7 @@ test "a delivery whose handler fails stays next in line" {
 
 test "an event is protected until its handler returns, and then a publisher gets the room" {
   with Events = new_ring<Int>(2, :refuse) {
-    reader = subscribe_and_publish(2)
+    reader = subscribe_and_publish(Events, [0, 1])
     start = Clock.monotonic()
     (log, published_at) = tasks.all(
       () => drain_log(reader, 10ms),
@@ -153,7 +145,7 @@ test "an event is protected until its handler returns, and then a publisher gets
 
 test "an event that's overwritten while it's lent is received, and never counted as missed" {
   with Events = new_ring<Int>(1, :overwrite) {
-    reader = subscribe_and_publish(2)
+    reader = subscribe_and_publish(Events, [0, 1])
     (log, _) = tasks.all(
       () => drain_log(reader, 10ms),
       () => after(5ms, () => {
@@ -171,7 +163,7 @@ test "an event that's overwritten while it's lent is received, and never counted
 test "a slow handler holds up its own identifier, and no other" {
   with Events = new_ring<Int>(2, :refuse) {
     other = Events.subscribe(:next)
-    reader = subscribe_and_publish(2)
+    reader = subscribe_and_publish(Events, [0, 1])
     start = Clock.monotonic()
     _ = tasks.all(
       () => { expect drain_log(reader, 10ms, 1) == ["event(0)"] },
@@ -189,7 +181,7 @@ test "the last event goes to another task if its handler fails or is stopped, be
   is_stopped = each(false, true)
   if is_stopped { sim.allow_panics(1) }
   with Events = new_ring<Int>(1, :refuse) {
-    reader = subscribe_and_publish(1)
+    reader = subscribe_and_publish(Events, [0])
     Events.close()
     start = Clock.monotonic()
     (_, log) = tasks.all(
@@ -211,7 +203,7 @@ test "the last event goes to another task if its handler fails or is stopped, be
 
 test "giving up an identifier during its handler leaves the next subscriber alone" {
   with Events = new_ring<Int>(2, :refuse) {
-    reader = subscribe_and_publish(2)
+    reader = subscribe_and_publish(Events, [0, 1])
     _ = tasks.all(
       () => { expect drain_log(reader, 10ms) fails NotSubscribed {} },
       () => after(5ms, () => {
@@ -227,8 +219,7 @@ test "giving up an identifier during its handler leaves the next subscriber alon
 
 test "a handler that waits to publish to its own full ring waits for itself until its limit" {
   with Events = new_ring<Int>(1, :refuse) {
-    worker = Events.subscribe(:next)
-    Events.publish(1)
+    worker = subscribe_and_publish(Events, [1])
     outcome = wait_to_drain(Events, worker, _ => {
       expect wait_to_publish(Events, 2, 10ms) == :timed_out(2)
     })
@@ -240,8 +231,7 @@ test "a handler that waits to publish to its own full ring waits for itself unti
 
 test "what a handler publishes is left for later reads, even if it then closes the ring" {
   with Events = new_ring<Int>(4, :refuse) {
-    worker = Events.subscribe(:next)
-    for order in [1, 2] { Events.publish(order) }
+    worker = subscribe_and_publish(Events, [1, 2])
     outcome = wait_to_drain(Events, worker, delivery => if delivery is :event(order) {
       Events.publish(order + 10)
       if order == 2 { Events.close() }

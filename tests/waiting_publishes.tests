@@ -4,16 +4,9 @@ import broadcast {
 }
 import sim
 import tasks
-import ./helpers { after, cancel_after, new_ring, stop_after }
+import ./helpers { after, cancel_after, new_ring, stop_after, subscribe_and_publish }
 
 shared port Events = SharedRing<Text>
-
-// Adds a subscriber, and an event that it hasn't read.
-fn fill() -> Subscriber<Text> {
-  reader = Events.subscribe(:next)
-  Events.publish("a")
-  reader
-}
 
 fn read(reader: Subscriber<Text>, count: Size) -> List<Text> {
   List.filled_by(count, _ => {
@@ -24,7 +17,7 @@ fn read(reader: Subscriber<Text>, count: Size) -> List<Text> {
 
 test "waiting publishers go in order, and one that gives up holds nobody up" {
   with Events = new_ring<Text>(1, :refuse) {
-    reader = fill()
+    reader = subscribe_and_publish(Events, ["a"])
     start = Clock.monotonic()
     (b, c, d, got) = tasks.all(
       () => after(10ms, () => wait_to_publish(Events, "b")),
@@ -42,7 +35,7 @@ test "waiting publishers go in order, and one that gives up holds nobody up" {
 test "ending the slowest subscription lets a waiting publish through" {
   with Events = new_ring<Text>(1, :refuse) {
     a = Events.subscribe(:next)
-    b = fill()
+    b = subscribe_and_publish(Events, ["a"])
     expect receive(Events, a) == :event("a")
     (sent, got, counts) = tasks.all(
       () => wait_to_publish(Events, "b"),
@@ -57,7 +50,7 @@ test "ending the slowest subscription lets a waiting publish through" {
 
 test "an overwriting ring always has room" {
   with Events = new_ring<Text>(1, :overwrite) {
-    reader = fill()
+    reader = subscribe_and_publish(Events, ["a"])
     expect wait_to_publish(Events, "b", each(0s, forever)) == :published
     expect receive(Events, reader) == :missed(1)
   }
@@ -66,7 +59,7 @@ test "an overwriting ring always has room" {
 test "a publish with a limit of zero or less tries once, and leaves nobody in line" {
   limit = each(0s, -1s)
   with Events = new_ring<Text>(1, :refuse) {
-    reader = fill()
+    reader = subscribe_and_publish(Events, ["a"])
     start = Clock.monotonic()
     expect wait_to_publish(Events, "b", limit) == :timed_out("b")
     expect read(reader, 1) == ["a"] and wait_to_publish(Events, "c", limit) == :published
@@ -78,7 +71,7 @@ test "a publish with a limit of zero or less tries once, and leaves nobody in li
 
 test "new room is open to a publish that doesn't wait, but not to a later one that does" {
   with Events = new_ring<Text>(1, :refuse) {
-    reader = fill()
+    reader = subscribe_and_publish(Events, ["a"])
     (first, _) = tasks.all(
       () => wait_to_publish(Events, "b"),
       () => after(10ms, () => {
@@ -101,7 +94,7 @@ test "new room is open to a publish that doesn't wait, but not to a later one th
 
 test "a publisher that's canceled just as its turn comes passes the turn on" {
   with Events = new_ring<Text>(1, :refuse) {
-    reader = fill()
+    reader = subscribe_and_publish(Events, ["a"])
     (b, c) = tasks.all(
       () => tasks.cancel_when(
         () => wait_to_publish(Events, "b"),
@@ -116,7 +109,7 @@ test "a publisher that's canceled just as its turn comes passes the turn on" {
 
 test "a canceled task adds no event even if there's room, but is told of a closed ring" {
   with Events = new_ring<Text>(1, :refuse) {
-    reader = fill()
+    reader = subscribe_and_publish(Events, ["a"])
     cancel_after(5ms, () => {
       expect wait_to_publish(Events, "b") == :canceled("b")
       expect receive(Events, reader) == :event("a")
@@ -131,7 +124,7 @@ test "a canceled task adds no event even if there's room, but is told of a close
 
 test "closing gives every waiting publisher its event back" {
   with Events = new_ring<Text>(1, :refuse) {
-    _ = fill()
+    _ = subscribe_and_publish(Events, ["a"])
     (ends, _) = tasks.all(
       () => tasks.map(["b", "c", "d"], event => wait_to_publish(Events, event)),
       () => after(10ms, () => Events.close()),
@@ -143,8 +136,7 @@ test "closing gives every waiting publisher its event back" {
 
 test "closing gives a publisher its event back, even if it had been given room" {
   with Events = new_ring<Text>(1, :refuse) {
-    worker = Events.subscribe(:next)
-    Events.publish("1")
+    worker = subscribe_and_publish(Events, ["1"])
     (second, third, _) = tasks.all(
       () => wait_to_publish(Events, "2"),
       () => wait_to_publish(Events, "3"),
@@ -162,7 +154,7 @@ test "closing gives a publisher its event back, even if it had been given room" 
 // A publish that has found no room may let other tasks run before it returns.
 test "a publish doesn't report a time-out if the ring was closed before it returned" {
   with Events = new_ring<Text>(1, :refuse) {
-    _ = fill()
+    _ = subscribe_and_publish(Events, ["a"])
     simulate(
       only: [],
       () => _ = tasks.all(
@@ -181,7 +173,7 @@ test "a publisher whose unit of work is stopped holds nobody up, wherever it is 
   stopped = each(0..3)
   sim.allow_panics(1)
   with Events = new_ring<Text>(1, :refuse) {
-    reader = fill()
+    reader = subscribe_and_publish(Events, ["a"])
     start = Clock.monotonic()
     (_, got) = tasks.all(
       () => tasks.each_index(3, n => after(1ms * n, () => if n == stopped {
@@ -201,7 +193,7 @@ test "a publisher whose unit of work is stopped holds nobody up, wherever it is 
 test "a publisher that's stopped just as its turn comes passes the turn on" {
   sim.allow_panics(1)
   with Events = new_ring<Text>(1, :refuse) {
-    reader = fill()
+    reader = subscribe_and_publish(Events, ["a"])
     (_, c) = tasks.all(
       () => tasks.isolated(
         () => _ = tasks.all(
@@ -224,7 +216,7 @@ unique type Farewell {} cleanup wait_to_publish(Events, "bye")
 test "a stopped unit's cleanup can wait for room" {
   sim.allow_panics(1)
   with Events = new_ring<Text>(1, :refuse) {
-    reader = fill()
+    reader = subscribe_and_publish(Events, ["a"])
     (_, _, got) = tasks.all(
       () => stop_after(10ms, () => {
         _farewell = Farewell {}

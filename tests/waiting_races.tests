@@ -7,6 +7,7 @@ import broadcast {
 import cores
 import sim { Sim }
 import tasks
+import ./helpers { Declined }
 
 locked port Events = SharedRing<Int>
 
@@ -70,8 +71,6 @@ fn send_all(publisher: Int, patience: Patience) {
     }
   }
 }
-
-data Declined {}
 
 // Reads until the end by every kind of call in turn, and returns the deliveries that it kept.
 fn work(reader: Subscriber<Int>, first_turn: Int, patience: Patience) -> List<Delivery<Int>> {
