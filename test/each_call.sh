@@ -2,48 +2,29 @@
 # A program can be released whichever of the ring's calls it makes. What a release has to prove
 # depends on the calls that it reaches, so each gets a program of its own.
 set -eu
-. test/helpers/new_program.sh
+. test/helpers/try_call.sh
 
-status=0
-
-# Releases a program that runs the statement $1, and expects it to print $2.
-# The program has the line $must at its top.
-try_call() {
-  cat > src/main.stet <<END
-$must
-
-import you/broadcast { Ring }
-
-data Order { item: Text }
-
-fn show<T: Shown>(value: T) { Console.print("{value}") }
-
+print_main() {
+  cat <<END
 fn main() {
-  var orders = Ring<Order>.new(1, :refuse)
+  var orders = broadcast.Ring<Order>.new(1, :refuse)
   worker = orders.subscribe(:next)
   orders.publish(Order { item: "lamp" })
   $1
 }
 END
-
-  if ! stet release || [ "$(out/main)" != "$2" ]; then
-    echo "FAILED: $1 $must"
-    status=1
-  fi
 }
 
-for must in '' 'must terminate' 'must only panic explicitly'; do
-  try_call 'show((orders.size(), orders.subscriber_count(), orders.slowest() == worker))' \
-    '(1, 1, true)'
-  try_call 'show(orders.progress(worker)?.waiting else -1)' 1
-  try_call 'show(orders.unsubscribe(worker)?.waiting else -1)' 1
-  try_call 'show(orders.position_of(worker) else -1)' 0
-  try_call 'show(orders.leave(worker)?.position else -1)' 0
-  try_call 'show(orders.subscribe_at(1) != worker)' true
-  try_call 'if orders.peek(worker) is some(:event(order)) { show(order.item) }' lamp
-  try_call 'if orders.receive(worker) is some(:event(order)) { show(order.item) }' lamp
-  try_call 'orders.close(); show((orders.is_closed, orders.is_at_end(worker)))' '(true, false)'
-  try_call 'orders.drain(worker, next => if next is :event(order) { show(order.item) })' lamp
-done
+try_call 'show((orders.size(), orders.subscriber_count(), orders.slowest() == worker))' \
+  '(1, 1, true)'
+try_call 'show(orders.progress(worker)?.waiting else -1)' 1
+try_call 'show(orders.unsubscribe(worker)?.waiting else -1)' 1
+try_call 'show(orders.position_of(worker) else -1)' 0
+try_call 'show(orders.leave(worker)?.position else -1)' 0
+try_call 'show(orders.subscribe_at(1) != worker)' true
+try_call 'if orders.peek(worker) is some(:event(order)) { show(order.item) }' lamp
+try_call 'if orders.receive(worker) is some(:event(order)) { show(order.item) }' lamp
+try_call 'orders.close(); show((orders.is_closed, orders.is_at_end(worker)))' '(true, false)'
+try_call 'orders.drain(worker, next => if next is :event(order) { show(order.item) })' lamp
 
 exit $status

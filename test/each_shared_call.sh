@@ -1,54 +1,35 @@
 #!/bin/sh
 # As each_call.sh, for the calls of a SharedRing.
 set -eu
-. test/helpers/new_program.sh
+. test/helpers/try_call.sh
 
-status=0
-
-# Releases a program that runs the statement $1, and expects it to print $2.
-# The program has the line $must at its top.
-try_call() {
-  cat > src/main.stet <<END
-$must
-
-import you/broadcast { SharedRing }
-
-data Order { item: Text }
-
-locked port Orders = SharedRing<Order>
-
-fn show<T: Shown>(value: T) { Console.print("{value}") }
+print_main() {
+  cat <<END
+locked port Orders = broadcast.SharedRing<Order>
 
 fn main() {
-  with Orders = SharedRing<Order>.new(1, :refuse) {
+  with Orders = broadcast.SharedRing<Order>.new(1, :refuse) {
     worker = Orders.subscribe(:next)
     Orders.publish(Order { item: "lamp" })
     $1
   }
 }
 END
-
-  if ! stet release || [ "$(out/main)" != "$2" ]; then
-    echo "FAILED: $1 $must"
-    status=1
-  fi
 }
 
 visit='next => if next is :event(order) { show(order.item) }'
-for must in '' 'must terminate' 'must only panic explicitly'; do
-  try_call 'Orders.close(); show((Orders.is_at_end(worker), Orders.slowest() == worker))' \
-    '(false, true)'
-  try_call 'show(Orders.unsubscribe(worker)?.waiting else -1)' 1
-  try_call 'show(Orders.position_of(worker) else -1)' 0
-  try_call 'show(Orders.leave(worker)?.position else -1)' 0
-  try_call 'show(Orders.subscribe_at(1) != worker)' true
-  try_call 'if broadcast.receive(Orders, worker) is some(:event(order)) { show(order.item) }' lamp
-  try_call "broadcast.drain(Orders, worker, $visit)" lamp
-  try_call 'if broadcast.wait_to_receive(Orders, worker) is :ok(:event(order)) { show(order.item) }' \
-    lamp
-  try_call "_ = broadcast.wait_to_drain(Orders, worker, $visit)" lamp
-  try_call '_ = worker; show(broadcast.wait_to_publish(Orders, Order { item: "rug" }, 1ms) is :timed_out(_))' \
-    true
-done
+try_call 'Orders.close(); show((Orders.is_at_end(worker), Orders.slowest() == worker))' \
+  '(false, true)'
+try_call 'show(Orders.unsubscribe(worker)?.waiting else -1)' 1
+try_call 'show(Orders.position_of(worker) else -1)' 0
+try_call 'show(Orders.leave(worker)?.position else -1)' 0
+try_call 'show(Orders.subscribe_at(1) != worker)' true
+try_call 'if broadcast.receive(Orders, worker) is some(:event(order)) { show(order.item) }' lamp
+try_call "broadcast.drain(Orders, worker, $visit)" lamp
+try_call 'if broadcast.wait_to_receive(Orders, worker) is :ok(:event(order)) { show(order.item) }' \
+  lamp
+try_call "_ = broadcast.wait_to_drain(Orders, worker, $visit)" lamp
+try_call '_ = worker; show(broadcast.wait_to_publish(Orders, Order { item: "rug" }, 1ms) is :timed_out(_))' \
+  true
 
 exit $status
