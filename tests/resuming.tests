@@ -77,3 +77,17 @@ test "a position that no event could have is refused, and doesn't panic" {
   expect ring.subscribe_at(each(Int.min_value(), -1, Int.max_value())) fails NoSuchPosition {}
   expect ring.subscriber_count() == 0
 }
+
+test "a position passes a gap only once the gap is reported" {
+  var ring = Ring<Int>.new(2, :overwrite)
+  ring.publish(0)
+  reader = ring.subscribe(:next)
+  publish_all(edit ring, [1, 2, 3, 4, 5])
+  expect ring.peek(reader) is some(:missed(3)) and ring.position_of(reader) == 1
+  expect ring.receive(reader) == :missed(3) and ring.position_of(reader) == 4
+  expect ring.receive(reader) == :event(4) and ring.position_of(reader) == 5
+
+  progress = Progress { start: 1, received: 1, missed: 3, waiting: 1 }
+  expect ring.leave(reader) == Departure { position: 5, progress }
+  expect ring.position_of(reader) is none and ring.leave(reader) is none
+}
