@@ -1,5 +1,5 @@
 // Helpers that several test files use.
-import broadcast { Delivery, Ring, SharedRing, Subscriber, WhenFull }
+import broadcast { Delivery, Ring, SharedRing, Subscriber, WhenFull, wait_to_receive }
 import sim
 import tasks
 
@@ -27,6 +27,17 @@ pub fn subscribe_and_publish<T: Owned + Copy>(
   reader = ring.subscribe(:next)
   for event in events { ring.publish(event) }
   reader
+}
+
+pub fn wait_for_events<T: Owned + Copy>(
+  ring: port SharedRing<T>,
+  reader: Subscriber<T>,
+  count: Size,
+) -> List<T> {
+  List.filled_by(count, _ => {
+    :ok(:event(event)) = wait_to_receive(ring, reader) else panic("an event was due")
+    event
+  })
 }
 
 // This also stops the simulator from delaying tasks, so that a test can say exactly when each wait
