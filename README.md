@@ -298,3 +298,21 @@ an idle wait uses no processor time, were measured by hand.
 
 These are checked at run time, and panic: a capacity below 1 or too large for the machine's memory,
 a negative `max_events`, and a ring's 2^63rd event.
+
+## Working on the package
+Run `stet test` as you work. A change has to pass `stet prove --thorough` and then
+`stet test --thorough --scripts`. NOTES.md has the rules that it has to keep.
+
+| Where | What belongs there |
+|-|-|
+| broadcast.stet | `Ring`, and the types that both rings use. |
+| shared_ring.stet | `SharedRing`, and the calls of its port. |
+| waiting.stet | The functions that take that port, such as `wait_to_drain`. |
+| shared_reads.stet, turns.stet, line.stet | The steps that those functions take to read, and to wait for room. |
+| proved.stet | Claims about whole sequences of calls. |
+| tests/ | Tests that use the package as a user does, in a file for each topic. Most new tests go here, and helpers.tests has what they share. |
+| broadcast.tests, line.tests | Only the tests that need private names. |
+| test/ | Scripts, for checks that need a built program, such as those of real cores, real memory or an importer's release. |
+| checks/ | The programs that those scripts build and run. Each one passes or fails. |
+| bench/ | Programs that print timings, which no check runs. Run one with `stet build bench/main.stet -o tmp/bench && tmp/bench`. |
+| demo/ | An example program. |

@@ -2,5 +2,5 @@
 # A publisher whose core is busy mustn't hold up the others while there's room for them all.
 set -eu
 
-stet build bench/busy_cores.stet -o tmp/busy_cores
+stet build checks/busy_cores.stet -o tmp/busy_cores
 timeout 120 tmp/busy_cores

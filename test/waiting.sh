@@ -2,5 +2,5 @@
 # Simulated cores share one real one, so this runs waits on real cores. A lost wake would hang it.
 set -eu
 
-stet build bench/waiting.stet -o tmp/waiting
+stet build checks/waiting.stet -o tmp/waiting
 timeout 120 tmp/waiting

@@ -1,5 +1,5 @@
 // Memory depends only on the capacity and the number of subscribers. So once the subscribers have
-// their room, a ring of Ints never asks for another byte. bench/memory.stet has events that own
+// their room, a ring of Ints never asks for another byte. checks/memory.stet has events that own
 // memory.
 import broadcast { NotSubscribed, Ring, Subscriber, WhenFull }
 import sim
