@@ -37,7 +37,7 @@ internal fn SharedRing.try_publish(
   // This may be the publisher that was woken because another was stopped.
   offer_room(edit @line, @ring)
 
-  is_admitted = ticket is some(held) and @line.is_admitted(held)
+  is_admitted = ticket is some(own) and @line.is_admitted(own)
   if not is_admitted and not @ring.has_spare_room(set_aside: @line.admitted_count()) {
     if not will_wait { return :full(event) }
     own = ticket else @line.join()
