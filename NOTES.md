@@ -1,7 +1,10 @@
 # Notes
 
 ## Open questions
-None.
+Does rule 12 cover an importer's own claims about a `SharedRing`? Today, a program that rests a
+claim on `subscribe_at`'s and also calls `leave` can't be released. The claim of `Line.drop_stopped`
+needs a search from proofs/, which importers don't get. Listing the stopped publishers and removing
+each is proved at once, but would allocate after a read has moved past its event, which risks rule 7.
 
 ## Rules that must always hold
 1. I get events in the order they were published, and never the same one twice. If I missed any, I'm

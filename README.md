@@ -1,11 +1,25 @@
 # broadcast
-A bounded ring of events that any number of subscribers read at their own pace. When it's full, it
-either overwrites its oldest event and tells slow subscribers exactly how many they missed, or
-refuses to displace anything that a subscriber hasn't read. Tasks can wait on one for events or for
-room, until it's closed.
+This package passes events from one part of a program to any number of subscribers, which each read
+them in order and at their own pace. The events are kept in a ring of fixed capacity, so a slow
+subscriber can't make memory grow, and a latecomer can replay those that are still held.
 
-Add it with `stet add PATH/TO/THIS/FOLDER you/broadcast`, and write `may use tasks` below its entry
-in your package.stet. It needs that to make each identifier unique, and to wait and wake.
+When you make a ring, you choose what it does once it's full. With `:overwrite` it drops its oldest
+event and tells slow subscribers exactly how many they missed, which suits a log viewer. With
+`:refuse` it turns a new event away rather than drop an unread one, which suits an order pipeline.
+
+There are two kinds of ring:
+- Choose a **`Ring`** if one task does all the publishing and reading. It's a plain value, and none
+  of its calls waits. It's also the faster kind, and far more is proved of it.
+- Choose a **`SharedRing`** if several tasks or cores use the ring, or if they need to wait for an
+  event or for room.
+
+Add the package with `stet add PATH/TO/THIS/FOLDER you/broadcast`, and write `may use tasks` below
+its entry in your package.stet. It needs that to make each subscriber's identifier unique, and to
+wait and wake. Read the [warnings](#warnings) before you rely on it.
+
+## Using a `Ring`
+Subscribe, publish, and then read with the identifier that `subscribe` returned. To try this or
+either of the other examples, save it as src/main.stet and run `stet run src/main.stet`.
 
 ```stet
 import you/broadcast { Ring }
@@ -33,7 +47,7 @@ demo/main.stet has a log viewer and an order pipeline.
 | `can_publish()` | Says whether `publish` would succeed. Ask first if you can't keep a copy of the event, since a refused one is dropped. |
 | `close()` | Refuses every later publish, for good. Reading, joining and leaving go on. |
 | `subscribe(start)` | Returns a new `Subscriber<T>`, which starts with the `:next` event or the `:oldest` still held. |
-| `subscribe_at(position)` | Returns a new subscriber that starts at a position. Fails with `NoSuchPosition` if that's negative or beyond `published`. A refusing ring fails with `NoLongerHeld` if the event there has been displaced. |
+| `subscribe_at(position)` | Returns a new subscriber that starts at a position. Fails with `NoSuchPosition` if that's negative or beyond `published`. If the event there has been displaced, an overwriting ring reports a gap first, and a refusing one fails with `NoLongerHeld`. |
 | `receive(subscriber)` | Returns `:event(copy)` or `:missed(count)` and moves past it, or none if the subscriber has caught up. |
 | `peek(subscriber)` | The same, but lends the event and doesn't move. |
 | `drain(subscriber, visit, max_events)` | Lends `visit` each delivery, up to an optional number of events. If `visit` fails, that delivery stays unread. |
@@ -45,21 +59,13 @@ demo/main.stet has a log viewer and an order pipeline.
 | `slowest()` | Returns a subscriber that's furthest behind, such as one that's blocking the ring. |
 | `capacity`, `when_full`, `published`, `is_closed`, `size()`, `subscriber_count()` | The ring's settings and counts. |
 
-- A refusing ring protects events for its current subscribers only, so subscribe before you publish.
-- A gap is a delivery of its own. A reader that makes one call per tick should use `drain` with
-  `max_events`, so that it gets events even when there's a new gap each time.
-- An identifier works only with the ring that made it. In another ring, or once it has left, reading
-  with it fails with `NotSubscribed`, and `progress`, `position_of`, `unsubscribe` and `leave`
-  return none.
-- If `drain`'s handler reads another ring, catch that ring's `NotSubscribed` inside the handler.
-  Outside it, you can't tell which ring it came from.
-- No call of a `Ring` waits. You can put one behind a port, as tests/tasks.tests does, but tasks
-  that wait need a `SharedRing`. So do readers with a memory limit, since a port of your own copies
-  an event out after the subscriber has moved past it.
+An identifier works only with the ring that made it. In another ring, or once it has left, reading
+with it fails with `NotSubscribed`, and `progress`, `position_of`, `unsubscribe` and `leave` return
+none.
 
 ## Resuming
 `leave` gives a subscriber's position, and `subscribe_at` carries on from it, on a `Ring` or a
-`SharedRing`.
+`SharedRing`. A position is a plain number, and `published` is that of the next event.
 
 ```stet
 import you/broadcast { Ring, Subscriber }
@@ -85,18 +91,7 @@ fn main() {
 }
 ```
 
-- Nothing is kept for a subscriber while it's away. A refusing ring has no gaps, so once it has
-  displaced the event at a position, joining there fails with `NoLongerHeld`. To keep your place in
-  one, stay subscribed.
-- A position is a plain number, and `published` is that of the next event. A ring can't tell if one
-  came from another ring.
-- Don't work a position out from `progress`, whose `missed` can include an unreported gap.
-- On a `SharedRing`, take the position from `leave`, since another task could read between
-  `position_of` and `unsubscribe`. Leave between reads, or after the reader has stopped. Leaving
-  doesn't wait for a running handler, whose call then fails with `NotSubscribed`. Its delivery isn't
-  received, so a subscriber that resumes is lent that again.
-
-## Waiting
+## Using a `SharedRing`
 Make a `shared port` from a `SharedRing`, or a `locked port` to share it between cores. This is a
 whole pipeline, for orders that can't be copied.
 
@@ -171,32 +166,74 @@ The port has `publish`, `can_publish`, `close`, `subscribe`, `subscribe_at`, `un
 | `wait_to_drain(port, subscriber, visit, max_events, timeout)` | Waits for a delivery, and then drains. Returns `:ok(event_count)`, `:end`, `:timed_out` or `:canceled`. |
 | `receive(port, subscriber)`, `drain(port, subscriber, visit, max_events)` | Read as a `Ring` does, without waiting. |
 
-- `timeout` is optional, and with zero or less the call tries once. A task that's canceled or past
-  its deadline gets `:canceled`.
+- `timeout` is optional. With zero or less, the call doesn't wait, and holds nobody up.
+- `:timed_out` is only for the call's own limit. A task that's canceled or past its deadline gets
+  `:canceled`.
 - Once its task is canceled or past its deadline, `wait_to_drain` starts no further delivery. If it
-  has given any, it returns `:ok(event_count)`, and the next call reports the cancel. `drain` takes
-  no notice of one.
-- An event is received whenever its handler returns, even if a cancel ended the handler's waits
-  early. So **a handler that's cut short must fail to keep its event,** as in
-  `if tasks.sleep(10ms) is not :woke { fail Interrupted {} }`.
+  has given any, even just a gap, it returns `:ok(event_count)`, and the next call reports the
+  cancel. `drain` takes no notice of one.
+- A drain's `visit` is called its handler. It may wait and use the ring, and holds up no other
+  subscriber's reads.
 - A read fails with `NotSubscribed` if its identifier doesn't work, or is given up during the call.
-- A read moves past an event only once it has its copy. If a memory limit stops the task before
-  then, the event stays unread.
+- If a memory limit stops a task while it's receiving an event, the event stays unread.
 - Room goes first to the publishers that have waited longest. Where there's room for several, none
-  waits for another, so their events may land in any order. One task's events stay in order. A call
-  with a limit of zero or less holds nobody up, and `publish` takes any room that it finds.
-- Another task may fill the ring after `can_publish` has said yes, and `publish` drops a refused
-  event. To keep it, use `wait_to_publish`, with a limit of zero if you don't want to wait.
-- A handler may wait and use the ring, and holds up no other subscriber's reads. But nobody else
-  reads with its identifier until it returns, so it mustn't wait to read with that itself. Workers
-  that share an identifier run side by side only if they use `wait_to_receive`.
-- An event's type can't have a `cleanup`, since a `SharedRing` keeps each event in a `Frozen`.
+  waits for another, so their events may land in any order. One task's events stay in order.
+
+## Warnings
+### With either ring
+- **Subscribe before you publish.** A refusing ring protects events for its current subscribers
+  only.
+- **Nothing is kept for a subscriber that has left.** Once a refusing ring has displaced the event
+  at its position, it can't resume there. To keep your place in one, stay subscribed.
+- **`publish` drops an event that it refuses.** On a `Ring`, ask `can_publish` first. On a
+  `SharedRing`, another task may fill the ring after that has said yes, so use `wait_to_publish`,
+  with a limit of zero if you don't want to wait.
+- **A gap is a delivery of its own.** A reader that makes one call per tick should use `drain` with
+  `max_events`, so that it gets events even when there's a new gap each time.
+- **A ring can't tell if a position came from another ring.** Don't work one out from `progress`
+  either, since its `missed` can include a gap that hasn't been reported.
+- **`NotSubscribed` doesn't say which ring it came from.** If a handler reads another ring, catch
+  that ring's failure inside the handler.
+- **Removing `slowest()` until there's room takes quadratic time** when many subscribers are tied,
+  since each call looks at them all.
+- **A `Ring` behind a port of your own is no substitute for a `SharedRing`.** Tasks can share it,
+  but they can't wait on it. A reader with a memory limit could also lose an event, since the port
+  copies that out after the subscriber has moved past it.
+
+### With a `SharedRing`
+- **An event can't hold a handle, such as a file, or have a `cleanup`.** A program that tries
+  doesn't compile.
+- **A task that a panic stops leaves its subscriber behind.** That blocks a refusing ring, unless a
+  cleanup or another task unsubscribes it. tests/stopped_subscribers.tests shows both.
+- **Publishes that don't wait can starve one that does,** since `publish` takes any room that it
+  finds. `wait_to_publish` with a limit of zero leaves waiting publishers their room.
+- **Take a position from `leave`,** since another task could read between `position_of` and
+  `unsubscribe`.
+- **Claims of your own about a `SharedRing` can stop your release.** If they rest on the package's
+  claims, and your program also makes a call that frees room, such as `leave`, its release may give
+  up on one of the package's proofs.
+
+### With a `SharedRing`'s handlers
+- **A handler that's cut short must fail to keep its event,** as in
+  `if tasks.sleep(10ms) is not :woke { fail Interrupted {} }`. An event is received whenever its
+  handler returns, even if a cancel ended the handler's waits early.
+- **A cancel from another task reaches a drain only when its handler waits,** since a drain doesn't
+  let other tasks run between deliveries. `wait_to_drain` always notices a deadline.
+- **A handler that waits to publish to its own full refusing ring can wait for itself,** since its
+  event is unread until it returns. Give such a publish a time limit.
+- **A handler mustn't wait to read with its own identifier,** since nobody reads with that until it
+  returns. So workers that share an identifier run side by side only if they use `wait_to_receive`.
+- **Leave between reads, or after the reader has stopped.** Leaving doesn't wait for a running
+  handler, whose call then fails with `NotSubscribed`. Its delivery isn't received, so a subscriber
+  that resumes is lent that again, even if the handler had finished its work.
 
 ## Cost
-Each event has a count of the cursors that point at it, so `publish` finds out whether the slowest
-reader is in its way by looking at one number. `slowest` looks at every subscriber. Publishing,
-reading an event, leaving and joining (amortized) take constant time: bench/main.stet measures about
-4 to 9 ns a call for Int events, with one subscriber or a million.
+These are the costs of a built program. Under `stet run`, joining is far slower when there are many
+subscribers.
+
+Publishing, reading an event, leaving and joining (amortized) take constant time. On a `Ring`,
+bench/main.stet measures about 4 to 9 ns a call for Int events, with one subscriber or a million.
+`slowest` looks at every subscriber.
 
 The room for events is allocated when the ring is made, and each subscriber adds about 50 bytes,
 which a later subscriber reuses. An event is kept for replay until it's displaced, even if everyone
@@ -209,7 +246,7 @@ publishers that it's for, and a new event wakes every task that's waiting for on
 cores that share an identifier may each copy an event that just one of them gets.
 
 ## What's proved
-Of a `Ring`:
+These are proved of a `Ring`:
 - However the calls are mixed, a subscriber gets events in publication order with no repeats, and
   each gap is reported with its exact size before the next event (proved.stet).
 - Its counts match what it was given, and received, missed and waiting add up to everything
@@ -246,31 +283,21 @@ Much less is proved of a `SharedRing`, though it keeps its events in a `Ring`:
 - `publish` and `subscribe_at` are refused exactly when a `Ring`'s are, and then change nothing.
 - A subscriber that joins at a position starts there. `position_of` and `leave` give the position
   that the ring has recorded for it.
-- Each time `wait_to_publish` tries, it either adds its event once, or adds nothing and keeps the
-  event. It finds the ring closed exactly when it is.
-- After every call, there's room for all the waiting publishers that have been given some, and
-  others are in line only if no room is left over. A try of `wait_to_publish` finds the ring full
-  only if none is left over. A first try that publishes leaves room for everyone in line, and one
-  that won't wait makes the line no longer. All of this is about how many publishers there are.
-  Which ones get the room, waking them and noticing that one was stopped are only tested.
-- Each time a read tries, it finds the end exactly when the ring is closed and the subscriber is
-  past every event. Looking for a delivery moves no subscriber, unless it finds a gap.
-- When a read hands in its copy of an event, either the subscriber was at that event and moves just
-  past it, or no subscriber moves.
-- The event that's picked for a handler is the subscriber's next one that's still held, with the
-  exact gap before it.
+- The ring never sets aside more room for waiting publishers than it has, and never leaves room
+  unassigned while some of them have none. That's only about how much room is set aside, and not
+  about who gets it or whether they're woken.
 
-The rest of a `SharedRing` is only tested. That includes:
-- that its reads give events in order, with no repeats and with exact gaps;
-- that a subscriber's counts and position match what it was given, and so that resuming repeats and
-  skips nothing;
-- that only `close` closes it, and that one subscriber's calls leave the others alone;
-- when a call has to wait, and what it returns in the end.
+What a shared ring's `receive`, `drain` and waiting calls return is only tested, though some of the
+steps inside them have proofs.
 
 The proofs are checked for rings of Text (and of Int, for single calls), and `drain`'s for the
-closures in this package. They're about calls that return, and rely on the standard library's claims.
+closures in this package. They're about calls that return, and rely on the standard library's
+claims.
 
 ## What's only tested
+- A `SharedRing`'s reads give events in order, with no repeats and with exact gaps. A subscriber's
+  counts and position match what it was given, so resuming repeats and skips nothing. Only `close`
+  closes the ring, and one subscriber's calls leave the others alone.
 - No identifier is handed out twice, by one ring or by two. That's what keeps an identifier from
   working in another ring, or again after it was given up.
 - Memory depends only on the capacity and the number of subscribers. A busy ring of Ints allocates

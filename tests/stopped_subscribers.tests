@@ -1,5 +1,5 @@
 // Tests of the subscriber that a stopped task leaves behind.
-import broadcast { Full, Progress, SharedRing, drain, receive }
+import broadcast { Full, Progress, SharedRing, Subscriber, drain, receive }
 import sim
 import tasks
 
@@ -21,6 +21,21 @@ test "a task that panics leaves its subscriber, which blocks a refusing ring unt
       == Progress { start: 0, received: 0, missed: 0, waiting: 1 }
     Orders.publish(2)
     expect Orders.published() == 2
+  }
+}
+
+unique type Subscription { subscriber: Subscriber<Int> } cleanup Orders.unsubscribe(subscriber)
+
+test "a cleanup can remove the subscriber of a task that panics" {
+  sim.allow_panics(1)
+  with Orders = SharedRing<Int>.new(1, :refuse) {
+    expect tasks.isolated(() => {
+      _subscription = Subscription { subscriber: Orders.subscribe(:next) }
+      panic("the test stops this unit")
+    }) fails tasks.StopReport { .. }
+
+    for order in [1, 2] { Orders.publish(order) }
+    expect Orders.subscriber_count() == 0
   }
 }
 
